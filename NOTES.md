@@ -1,0 +1,15 @@
+# Notes
+
+## Open questions about the spec
+- **What follows a confirmed flood?** The spec says that a delivery needs dry doorsteps, so a flood ends the attempt. The player can undo it or start again.
+- **Do barges displace water?** The spec names only the giant and stones, so a barge displaces none, and nor does a stone on its deck.
+- **Why does a ford matter to a giant who can wade?** The spec doesn't say. Here a stone won't roll while it stands in water, so it needs a dry ford or a barge.
+
+## Rules that must always hold
+1. No water is ever made or lost. It's counted in whole barrels.
+2. Water crosses a ridge only when it has risen above it, and then it does cross.
+3. Only the part of the giant or a stone that's under water raises the level.
+4. I never flood a village without first seeing the result and confirming it, and what I confirm is what I get.
+5. No millstone or barge ever vanishes or doubles.
+6. Undo puts everything back as it was, water included.
+7. Every voyage can be finished with every doorstep dry, and none counts as finished otherwise.
