@@ -13,3 +13,7 @@
 5. No millstone or barge ever vanishes or doubles.
 6. Undo puts everything back as it was, water included.
 7. Every voyage can be finished with every doorstep dry, and none counts as finished otherwise.
+
+## Other rules
+- Levels are counted in tenths of an inch, and a barrel only runs to where it would lie lower. So two basins that are joined over a ridge can differ by a tenth.
+- Where water stands above several ridges, the lowest spills first.
