@@ -1,0 +1,36 @@
+// Small seas for tests to play on.
+import ./chart { Chart, Direction, Floor, Plan }
+import ./sea { Sea }
+
+// Heights are in tenths of an inch. The basins start at these levels.
+pub fn plan_of(map: Str, levels: [Floor] = [0]) -> Plan {
+  var waters = List<(Text, Floor)>()
+  for index, level in levels { waters.push(("Sea {index + 1}", level)) }
+  Plan {
+    map,
+    marks: [
+      ('A', :village("Ash", 60)),
+      ('r', :bed(:ridge, 20)),
+      ('f', :bed(:ford, -10)),
+      ('s', :bed(:sandbank, -10)),
+      ('_', :bed(:hollow, -60)),
+    ],
+    waters,
+  }
+}
+
+pub fn sea_of(map: Str, levels: [Floor] = [0]) -> Sea { Sea.new(Chart.new(plan_of(map, levels))) }
+
+// A route is written with the first letters of up, down, left and right.
+pub fn directions(route: Str) -> List<Direction> {
+  route.char_list().map(letter => {
+    Direction.all.first_where(direction => direction.name.starts_with("{letter}"))
+      else panic("{letter} isn't a direction")
+  })
+}
+
+pub fn walked(take start: Sea, route: Str) -> Sea {
+  var now = start
+  for direction in directions(route) { now = now.after_step(direction) }
+  now
+}
