@@ -17,3 +17,6 @@
 ## Other rules
 - Levels are counted in tenths of an inch, and a barrel only runs to where it would lie lower. So two basins that are joined over a ridge can differ by a tenth.
 - Where water stands above several ridges, the lowest spills first.
+- Water flows round the giant and the stones, so neither can dam a channel or a ridge.
+- Whether a push works depends on the water before it. So she can float a barge by standing in a deep place beside it, even if it grounds again as she follows.
+- A square holds one thing, so a sunken stone blocks the giant and barges at any depth.

@@ -1,12 +1,15 @@
 // One moment of a voyage: where everything is, and what a step does.
 import ./chart { Chart, Direction, Floor, Outline }
-import ./water { Basin, Height, foot, room_below }
+import ./water { Basin, Height, foot, inch, room_below }
 
 const giant_height = 30 * foot
 const stone_height = 3 * foot
 
+// The depth of water that a barge needs, laden or not.
+pub const draft = 3 * inch
+
 // What's on a square, apart from the giant.
-pub type Thing = nothing | stone
+pub type Thing = nothing | stone | barge | laden_barge
 
 // Why a step can't be taken.
 pub table Refusal | message: Str {
@@ -14,6 +17,10 @@ pub table Refusal | message: Str {
   crag            | "That crag is too steep, even for her."
   village         | "She's careful never to tread on a village."
   no_room         | "There's no room to push it that way."
+  sunken          | "A millstone won't roll while it stands in water."
+  delivered       | "That millstone is delivered, and stays."
+  aground         | "The barge is aground. It needs 3 inches of water."
+  shallow         | "It's too shallow there. A barge needs 3 inches of water."
 }
 
 pub type Sea {
@@ -65,6 +72,7 @@ pub fn Sea.new(take chart: Chart) -> Sea {
     things[square] = match letter {
       'G' => :nothing
       'o' => :stone
+      'B' => :barge
       else => panic("{letter} isn't a piece")
     }
   }
@@ -77,6 +85,14 @@ pub fn Sea.new(take chart: Chart) -> Sea {
   Sea { chart: Frozen.of(chart), giant, things, basins }
 }
 
+spec fn stone_count(things: [Thing]) -> Int {
+  things.count(thing => thing is :stone | :laden_barge)
+}
+
+spec fn barge_count(things: [Thing]) -> Int {
+  things.count(thing => thing is :barge | :laden_barge)
+}
+
 // The sea after the giant takes one step, and the water has come to rest.
 pub fn Sea.after_step(self, direction: Direction) -> Sea {
   claim if succeeds {
@@ -84,9 +100,36 @@ pub fn Sea.after_step(self, direction: Direction) -> Sea {
       and water.is_at_rest(result.basins, @chart.ridges)
   }
 
+  claim if succeeds { stone_count(result.things) == stone_count(@things) }
+  claim if succeeds { barge_count(result.things) == barge_count(@things) }
+
   next = @open_square(@giant, direction)
-  if @things[next] is not :nothing { fail Refusal.no_room }
-  @rearranged(next, @things)
+  if @things[next] is :nothing { return @rearranged(next, @things) }
+
+  beyond = @open_square(next, direction) catch _ { fail Refusal.no_room }
+  var things = copy @things
+  (things[next], things[beyond]) = @push(next, beyond)
+
+  // A barge that she has unloaded is still in her way.
+  @rearranged(if things[next] is :nothing { next } else { @giant }, things)
+}
+
+// What's on two squares after she pushes from the first toward the second. It's the water before
+// the push that counts, so she can float a barge by standing in a deep place beside it.
+fn Sea.push(self, from: Size, to: Size) -> (Thing, Thing) {
+  match (@things[from], @things[to]) {
+    (:stone, _) if @chart.grounds[from] is :mill => fail Refusal.delivered
+    (:stone, _) if @is_wet(from) => fail Refusal.sunken
+    (:stone, :nothing) => (:nothing, :stone)
+    (:stone, :barge) => (:nothing, :laden_barge)
+    (:laden_barge, :nothing) if not @is_wet(to) => (:barge, :stone)
+    (:barge | :laden_barge, :nothing) => {
+      if not @floats_barge(from) { fail Refusal.aground }
+      if not @floats_barge(to) { fail Refusal.shallow }
+      (:nothing, @things[from])
+    }
+    else => fail Refusal.no_room
+  }
 }
 
 // The next square that way, if its ground can be stood on.
@@ -105,6 +148,24 @@ fn Sea.rearranged(self, giant: Size, take things: List<Thing>) -> Sea {
   for i, edit basin in basins { basin.beds = beds(@chart.outlines[i], giant, things) }
   water.settle(edit basins, @chart.ridges)
   Sea { chart: @chart, giant, things, basins }
+}
+
+pub fn Sea.is_wet(self, square: Size) -> Bool {
+  @chart.bed(square) is some(bed) and @basins[bed.basin].is_above(bed.floor)
+}
+
+pub fn Sea.floats_barge(self, square: Size) -> Bool {
+  @chart.bed(square) is some(bed) and @basins[bed.basin].is_above(bed.floor + draft - 1)
+}
+
+// How many mills are still waiting for a stone.
+pub fn Sea.mills_waiting(self) -> Size {
+  var waiting: Size = 0
+  for square, ground in @chart.grounds {
+    if ground is :mill and @things[square] is not :stone { waiting += 1 }
+  }
+
+  waiting
 }
 
 // The villages that have water above their doorsteps.

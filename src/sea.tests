@@ -40,3 +40,82 @@ test "she can't leave the map, or climb a crag or a village" {
   expect walked(start, "l") fails Refusal.crag
   expect walked(start, "r") fails Refusal.village
 }
+
+test "a stone rolls over grass to a mill, and stays there" {
+  start = sea_of("1 .G .o . x .")
+  expect walked(start, "r").mills_waiting() == 1
+  expect walked(start, "rr").mills_waiting() == 0
+  expect walked(start, "rrr") fails Refusal.delivered
+}
+
+test "a stone can't be pushed off the map, or into a crag, a village or another stone" {
+  map = each("1 .G .o", "1 .G .o #", ".G .o A 1", "1 .G .o .o .")
+  expect walked(sea_of(map), "r") fails Refusal.no_room
+}
+
+test "a stone that's rolled off a shore displaces only what's under water" {
+  expect walked(sea_of(".G .o 1 1 1 1"), "r").levels() == [40]
+  expect walked(sea_of(".G .o 2 1 1 1"), "r").levels() == [80]
+
+  // Once it's covered, deeper water makes no difference.
+  expect walked(sea_of(".G .o {each(3, 4, 9)} 1 1 1"), "r").levels() == [90]
+}
+
+test "a sunken stone won't roll" {
+  expect walked(sea_of(".G .o 1 1 1 1"), "rr") fails Refusal.sunken
+}
+
+test "a stone on a ford rolls on once she has bailed the sea and climbed out" {
+  start = sea_of(
+    """
+      .G .o f  x  #  #  #
+      .  1  1  1  r  _  _
+      """,
+    [0, -60],
+  )
+  expect walked(start, "rr") fails Refusal.sunken
+
+  // Of 370 barrels, the two squares beside her hold 280 below the crest.
+  expect walked(start, "rdu").levels() == [-26, -15]
+  expect walked(start, "rdur").mills_waiting() == 0
+}
+
+test "a barge floats in exactly three inches of water" {
+  // The sandbank is an inch below the waterline.
+  expect sea_of(".G 1 sB", [20]).floats_barge(2)
+  expect not sea_of(".G 1 sB", [19]).floats_barge(2)
+}
+
+test "she lifts a stranded barge by wading in beside it" {
+  map = ".G 1 sB 1\n# 1 1 1"
+  expect walked(sea_of(map, [-4]), "r").levels() == [20]
+  expect walked(sea_of(map, [-4]), "rr").things[3] is :barge
+  expect walked(sea_of(map, [-5]), "r").levels() == [18]
+  expect walked(sea_of(map, [-5]), "rr") fails Refusal.aground
+}
+
+test "a barge can't be pushed into the shallows, ashore or into anything" {
+  expect walked(sea_of(".G 1B {each("s", ".")}"), "r") fails Refusal.shallow
+  expect walked(sea_of(".G 1B {each("1B", "1o", "#")}"), "r") fails Refusal.no_room
+}
+
+test "a barge carries a stone across, and it rolls off at the far shore" {
+  start = sea_of(".G .o 1B 1 1 x")
+  expect walked(start, "r").things[2] is :laden_barge
+
+  // Neither the barge nor the stone on its deck is under water.
+  expect walked(start, "r").levels() == [0]
+
+  unloaded = walked(start, "rrrr")
+  expect unloaded.things[4..] == [:barge, :stone] and unloaded.giant == 3
+  expect unloaded.mills_waiting() == 0
+}
+
+test "a barge carries one stone at a time" {
+  start = sea_of("""
+    .G .o 1B 1
+    .  .  .o .
+    .  .  .  .
+    """)
+  expect walked(start, "rddru") fails Refusal.no_room
+}
