@@ -1,5 +1,5 @@
 // One moment of a voyage: where everything is, and what a step does.
-import ./chart { Chart, Direction, Floor, Outline }
+import ./chart { Chart, Direction, Floor, Outline, Village }
 import ./water { Basin, Height, foot, inch, room_below }
 
 const giant_height = 30 * foot
@@ -158,8 +158,16 @@ pub fn Sea.floats_barge(self, square: Size) -> Bool {
   @chart.bed(square) is some(bed) and @basins[bed.basin].is_above(bed.floor + draft - 1)
 }
 
+pub spec fn Sea.is_every_mill_supplied(self) -> Bool {
+  every square in 0..@chart.grounds.size {
+    if @chart.grounds[square] is :mill { @things.get(square) == some(:stone) }
+  }
+}
+
 // How many mills are still waiting for a stone.
 pub fn Sea.mills_waiting(self) -> Size {
+  claim (result == 0) == @is_every_mill_supplied()
+
   var waiting: Size = 0
   for square, ground in @chart.grounds {
     if ground is :mill and @things[square] is not :stone { waiting += 1 }
@@ -168,8 +176,21 @@ pub fn Sea.mills_waiting(self) -> Size {
   waiting
 }
 
+// Whether all the water beside each village fits below its doorstep.
+pub spec fn Sea.are_doorsteps_dry(self) -> Bool {
+  every village in @chart.villages { @is_dry(village) }
+}
+
+spec fn Sea.is_dry(self, village: Village) -> Bool {
+  every index in village.basins {
+    @basins.get(index) is some(basin) and basin.barrels <= room_below(basin.beds, village.doorstep)
+  }
+}
+
 // The villages that have water above their doorsteps.
 pub fn Sea.flooded(self) -> List<Size> {
+  claim result.is_empty() == @are_doorsteps_dry()
+
   var flooded = List<Size>()
   for index, village in @chart.villages {
     if village.basins.any(basin => @basins[basin].is_above(village.doorstep)) {

@@ -1,0 +1,70 @@
+// One try at a voyage: the steps taken so far, and a step that's waiting to be confirmed.
+import ./chart { Direction }
+import ./sea { Sea }
+
+// A step that would flood a village, with its result.
+pub data Warning { direction: Direction, sea: Sea }
+
+pub type Attempt {
+  pub readonly sea: Sea,
+  pub readonly past: List<Sea> = [],
+  pub readonly warning: Warning? = none,
+}
+
+pub type Outcome = underway | won | flooded
+
+pub fn Attempt.new(take sea: Sea) -> Attempt { Attempt { sea } }
+
+pub fn Attempt.outcome(self) -> Outcome {
+  claim (result is :won) == (@sea.are_doorsteps_dry() and @sea.is_every_mill_supplied())
+
+  if not @sea.flooded().is_empty() { return :flooded }
+  if @sea.mills_waiting() == 0 { :won } else { :underway }
+}
+
+// The sea to draw, which is the result of the step in question if there is one.
+pub fn Attempt.shown(self) -> read Sea {
+  if @warning is some(warning) { warning.sea } else { @sea }
+}
+
+// Takes a step at once, unless it would flood a village. That one becomes the warning.
+pub fn Attempt.step(edit self, direction: Direction) {
+  require @warning is none
+
+  claim if (old @sea).are_doorsteps_dry() { @sea.are_doorsteps_dry() }
+  claim if fails { identical(self, old self) }
+  claim if succeeds { identical(@shown(), (old @sea).after_step(direction)) }
+  claim if @warning is some(warning) {
+    not warning.sea.are_doorsteps_dry()
+      and identical(@sea, old @sea)
+      and identical(@past, old @past)
+  }
+
+  claim if succeeds and @warning is none { identical(@past, old @past + [old @sea]) }
+
+  next = @sea.after_step(direction)
+  if next.flooded().is_empty() {
+    @past.push(replace(edit @sea, next))
+  } else {
+    @warning = Warning { direction, sea: next }
+  }
+}
+
+pub fn Attempt.confirm(edit self) {
+  claim identical(@sea, (old self).shown()) and @warning is none
+  claim if old @warning is not none { identical(@past, old @past + [old @sea]) }
+
+  if @warning.take() is some(warning) { @past.push(replace(edit @sea, warning.sea)) }
+}
+
+// Takes back the step in question, or else the last one that was taken.
+pub fn Attempt.undo(edit self) {
+  claim @warning is none
+  claim if old @warning is none and not (old @past).is_empty() {
+    identical(@past + [@sea], old @past)
+  } else {
+    identical(@sea, old @sea) and identical(@past, old @past)
+  }
+
+  if @warning.take() is none and @past.pop() is some(before) { @sea = before }
+}
