@@ -3,9 +3,9 @@ import ./chart { Direction }
 import ./sea { Sea, Thing }
 
 // All that tells two seas on one chart apart.
-data Position { giant: Size, things: List<Thing>, barrels: List<Size> }
+pub data Position { giant: Size, things: List<Thing>, barrels: List<Size> }
 
-fn position(sea: Sea) -> Position {
+pub fn position(sea: Sea) -> Position {
   Position { giant: sea.giant, things: sea.things, barrels: sea.basins.map(basin => basin.barrels) }
 }
 
