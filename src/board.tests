@@ -1,0 +1,28 @@
+import ./helpers { sea_of, walked }
+
+fn drawn(sea: Sea) -> List<Text> {
+  var frame = Frame.new((sea.chart.columns * square_columns, sea.chart.rows() * square_rows))
+  draw(edit frame, sea, 0)
+  mark_dangers(edit frame, sea)
+  frame.text().lines().map(line => "{line.trim_end()}")
+}
+
+test "heights are shown in inches" {
+  expect [0, 5, -5, 123].map(height => inches(height)) == ["+0.0", "+0.5", "-0.5", "+12.3"]
+}
+
+test "the board shows depths and pieces" {
+  expect drawn(sea_of(".G .o 2B 3 sB x"))[1] == " ▟█▙ ▝█▄█▘▜███▛  3  stuckmill▌"
+}
+
+test "a covered ford looks different from a dry one, without color" {
+  expect drawn(sea_of("f 1 .G", [0]))[0].starts_with("~ ~ ~")
+  expect drawn(sea_of("f 1 .G", [-10]))[0].starts_with("·:·:·")
+}
+
+test "a step that would flood is marked, and so is a flooded village" {
+  start = sea_of(".G 1 2 1 A")
+  expect not drawn(start)[0].contains("!")
+  expect drawn(walked(start, "r"))[0].char_list().find('!') == 12
+  expect drawn(walked(start, "rr"))[0].ends_with("▄!!!▄")
+}
