@@ -10,6 +10,9 @@ pub type Attempt {
   pub readonly past: List<Sea> = [],
   pub readonly warning: Warning? = none,
 }
+  // Nothing follows a flood, so going back never leads to one.
+  claim every earlier in @past { earlier.are_doorsteps_dry() }
+  claim @warning is none or @sea.are_doorsteps_dry()
 
 pub type Outcome = underway | won | flooded
 
@@ -17,6 +20,7 @@ pub fn Attempt.new(take sea: Sea) -> Attempt { Attempt { sea } }
 
 pub fn Attempt.outcome(self) -> Outcome {
   claim (result is :won) == (@sea.are_doorsteps_dry() and @sea.is_every_mill_supplied())
+  claim (result is :flooded) == not @sea.are_doorsteps_dry()
 
   if not @sea.flooded().is_empty() { return :flooded }
   if @sea.mills_waiting() == 0 { :won } else { :underway }
@@ -29,9 +33,9 @@ pub fn Attempt.shown(self) -> read Sea {
 
 // Takes a step at once, unless it would flood a village. That one becomes the warning.
 pub fn Attempt.step(edit self, direction: Direction) {
-  require @warning is none
+  require @warning is none and @outcome() is not :flooded
 
-  claim if (old @sea).are_doorsteps_dry() { @sea.are_doorsteps_dry() }
+  claim @sea.are_doorsteps_dry()
   claim if fails { identical(self, old self) }
   claim if succeeds { identical(@shown(), (old @sea).after_step(direction)) }
   claim if @warning is some(warning) {
@@ -67,4 +71,12 @@ pub fn Attempt.undo(edit self) {
   }
 
   if @warning.take() is none and @past.pop() is some(before) { @sea = before }
+}
+
+pub fn Attempt.restart(edit self) {
+  claim identical(@sea, (old @past).first() else old @sea) and @past.is_empty() and @warning is none
+
+  if not @past.is_empty() { @sea = @past[0] }
+  @past.clear()
+  @warning = none
 }

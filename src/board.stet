@@ -165,8 +165,9 @@ fn Tile.draw_giant(edit self, sea: Sea, square: Size) {
 }
 
 fn Tile.draw_stone(edit self, is_wet: Bool) {
-  @put(0, 0, "▗█▀█▖", if is_wet { foam } else { white })
-  @put(0, 1, if is_wet { "≈≈≈≈≈" } else { "▝█▄█▘" }, if is_wet { foam } else { white })
+  granite: Color = :rgb(215, 212, 205)
+  @put(0, 0, "▄█▀█▄", granite)
+  if is_wet { @put(0, 1, "≈≈≈≈≈", foam) } else { @put(0, 1, "▀█▄█▀", granite) }
 }
 
 fn Tile.draw_working_mill(edit self, beat: Size) {

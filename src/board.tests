@@ -12,7 +12,7 @@ test "heights are shown in inches" {
 }
 
 test "the board shows depths and pieces" {
-  expect drawn(sea_of(".G .o 2B 3 sB x"))[1] == " ▟█▙ ▝█▄█▘▜███▛  3  stuckmill▌"
+  expect drawn(sea_of(".G .o 2B 3 sB x"))[1] == " ▟█▙ ▀█▄█▀▜███▛  3  stuckmill▌"
 }
 
 test "a covered ford looks different from a dry one, without color" {
