@@ -31,6 +31,11 @@ pub fn Attempt.shown(self) -> read Sea {
   if @warning is some(warning) { warning.sea } else { @sea }
 }
 
+// The sea one step before the one that's shown. At the start, they're the same.
+pub fn Attempt.before_shown(self) -> read Sea {
+  if @warning is none and not @past.is_empty() { @past[@past.size - 1] } else { @sea }
+}
+
 // Takes a step at once, unless it would flood a village. That one becomes the warning.
 pub fn Attempt.step(edit self, direction: Direction) {
   require @warning is none and @outcome() is not :flooded

@@ -2,7 +2,9 @@
 import extra/term_ui as ui
 import extra/tui { Key, Style }
 import ./app { App, Command }
+import ./attempt { Attempt }
 import ./board
+import ./gauge
 import ./sea { Sea }
 
 const min_columns = 80
@@ -65,6 +67,18 @@ fn play_screen(app: App) {
   heading(app)
   ui.column(height: :fixed(3), () => ui.text(app.voyage().story))
 
+  ui.row(height: :fill, gap: 1, () => {
+    map(attempt)
+    ui.canvas(width: :fixed(gauge.columns), (edit frame) => {
+      gauge.draw(edit frame, attempt.shown(), attempt.before_shown())
+    })
+  })
+
+  ui.column(height: :fixed(3), () => message(app))
+  ui.label(key_help(app), style: quiet)
+}
+
+fn map(attempt: Attempt) {
   _ = ui.every("beat", beat_time)
   beat = Size(ui.elapsed().ms() / beat_time.ms())
   ui.canvas((edit frame) => {
@@ -73,9 +87,6 @@ fn play_screen(app: App) {
       board.mark_dangers(edit frame, attempt.sea)
     }
   })
-
-  ui.column(height: :fixed(3), () => message(app))
-  ui.label(key_help(app), style: quiet)
 }
 
 fn heading(app: App) {

@@ -186,7 +186,7 @@ pub const all: List<Voyage> = [
         ('q', :bed(:ridge, 10)),
         ('s', :bed(:sandbank, -45)),
       ],
-      waters: [("Top Tarn", 0), ("Middle Mere", -30), ("The Harbor", -80)],
+      waters: [("Top Tarn", 0), ("The Mere", -30), ("The Harbor", -80)],
     },
   },
   Voyage {
