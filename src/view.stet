@@ -5,6 +5,7 @@ import ./app { App, Command }
 import ./attempt { Attempt }
 import ./board
 import ./gauge
+import ./news
 import ./sea { Sea }
 
 const min_columns = 80
@@ -124,7 +125,11 @@ fn message(app: App) {
         ui.label("Her promise is kept. There's bread on every island, and she can dry her socks.")
       }
     }
-    :underway => if not app.notice.is_empty() {
+    :underway => if app.notice.is_empty() {
+      ui.text(news.between(attempt.before_shown(), attempt.sea).join(" "), style: Style {
+        color: :cyan,
+      })
+    } else {
       ui.text(app.notice, style: Style { color: :yellow })
     }
   }
