@@ -2,17 +2,21 @@
 // about the screen.
 import ./attempt { Attempt }
 import ./chart { Chart, Direction }
-import ./sea { Sea }
+import ./pilot
+import ./sea { Refusal, Sea }
 import ./voyages { Voyage }
 
-pub type Command = go(Direction) | confirm | undo | restart | next_voyage | previous_voyage
+pub type Command = go(Direction) | confirm | undo | restart | hint | next_voyage | previous_voyage
+
+// A hint has the shortest route that's left, if there is one.
+pub type Notice = refused(Refusal) | hint(List<Direction>?)
 
 pub type App {
   // One for each voyage, so that looking at another loses nothing.
   pub readonly attempts: List<Attempt>,
   pub readonly current: Size = 0,
   // The answer to the last command, if the sea doesn't show it.
-  pub readonly notice: Text = "",
+  pub readonly notice: Notice? = none,
 }
 
 pub fn App.new() -> App {
@@ -36,18 +40,24 @@ pub fn App.obey(edit self, command: Command) {
     }
   }
 
-  @notice.clear()
+  // The search can take most of a second, so a key that's held down mustn't repeat it.
+  if command is :hint and @notice is some(:hint(_)) { return }
+
+  @notice = none
   edit attempt = @attempts[@current]
   match command {
     :go(direction) => if attempt.warning is some(warning) {
       // A key that's held down mustn't dismiss the warning that it brought up.
       if direction != warning.direction { attempt.undo() }
     } else if attempt.outcome() is :underway {
-      attempt.step(direction) catch refusal { @notice = refusal.message }
+      attempt.step(direction) catch refusal { @notice = :refused(refusal) }
     }
     :confirm => attempt.confirm()
     :undo => attempt.undo()
     :restart => attempt.restart()
+    :hint => if attempt.warning is none and attempt.outcome() is :underway {
+      @notice = :hint(pilot.shortest_route(attempt.sea))
+    }
     :next_voyage => @current = (@current + 1) % @attempts.size
     :previous_voyage => @current = (@current - 1).floor_mod(@attempts.size)
   }

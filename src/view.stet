@@ -1,7 +1,7 @@
 // What the screen shows, and what each key does.
 import extra/term_ui as ui
 import extra/tui { Key, Style }
-import ./app { App, Command }
+import ./app { App, Command, Notice }
 import ./attempt { Attempt }
 import ./board
 import ./gauge
@@ -29,6 +29,7 @@ const keys: List<(Key, Command)> = [
   (:char('u'), :undo),
   (:backspace, :undo),
   (:char('r'), :restart),
+  (:char('h'), :hint),
   (:char('n'), :next_voyage),
   (:char('p'), :previous_voyage),
 ]
@@ -125,12 +126,23 @@ fn message(app: App) {
         ui.label("Her promise is kept. There's bread on every island, and she can dry her socks.")
       }
     }
-    :underway => if app.notice.is_empty() {
+    :underway => if app.notice is some(notice) {
+      ui.text(notice_text(notice), style: Style { color: :yellow })
+    } else {
       ui.text(news.between(attempt.before_shown(), attempt.sea).join(" "), style: Style {
         color: :cyan,
       })
-    } else {
-      ui.text(app.notice, style: Style { color: :yellow })
+    }
+  }
+}
+
+fn notice_text(notice: Notice) -> Text {
+  match notice {
+    :refused(refusal) => refusal.message
+    :hint(none) => "A gull circles, and finds no dry way from here. Undo, or start again."
+    :hint(some(route)) => {
+      steps = route.size.with_noun("step", "steps")
+      "A gull calls, \"Go {route[0].name}!\" She could finish in {steps}."
     }
   }
 }
@@ -138,7 +150,7 @@ fn message(app: App) {
 fn key_help(app: App) -> Str {
   if app.attempt().warning is not none { return "y flood it   n step back   q quit" }
   match app.attempt().outcome() {
-    :underway => "arrows wade   u undo   r restart   n/p voyage   q quit"
+    :underway => "arrows wade   u undo   r restart   h hint   n/p voyage   q quit"
     :won => "Enter next voyage   u undo   r restart   q quit"
     :flooded => "u undo   r restart   q quit"
   }

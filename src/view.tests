@@ -51,6 +51,14 @@ test "r starts again" {
   expect screen_after(into_the_deep + each("r", "yr")) == screen_after("")
 }
 
+test "a hint gives the next step, or says that no way is left" {
+  expect screen_after("h").contains("She could finish in 14 steps.")
+  expect screen_after("wdddwddsdsddsh").contains("\"Go down!\" She could finish in 1 step.")
+
+  // She pushes the stone west, off the island.
+  expect screen_after("wdddwddsdsdddsaah").contains("no dry way")
+}
+
 test "each voyage keeps its place while another is on the screen" {
   expect screen_after("p").contains("10. The Promise")
   expect screen_after("ddnwp") == screen_after("dd")
