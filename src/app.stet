@@ -17,6 +17,7 @@ pub type App {
   pub readonly current: Size = 0,
   // The answer to the last command, if the sea doesn't show it.
   pub readonly notice: Notice? = none,
+  pub is_guide_open: Bool = true,
 }
 
 pub fn App.new() -> App {

@@ -5,6 +5,7 @@ import ./app { App, Command, Notice }
 import ./attempt { Attempt }
 import ./board
 import ./gauge
+import ./guide
 import ./news
 import ./sea { Sea }
 
@@ -43,16 +44,27 @@ pub fn show(edit app: App) {
       return ui.text("The giant needs more room: {min_columns} columns and {min_rows} rows.")
     }
 
-    read_keys(edit app)
+    if app.is_guide_open { read_guide_keys(edit app) } else { read_keys(edit app) }
     ui.row(() => {
       ui.spacer()
-      ui.column(width: :fixed(min_columns), height: :fixed(min_rows), () => play_screen(app))
+      ui.column(width: :fixed(min_columns), height: :fixed(min_rows), () => {
+        if app.is_guide_open { guide.show() } else { play_screen(app) }
+      })
+
       ui.spacer()
     })
   })
 }
 
+fn read_guide_keys(edit app: App) {
+  for key in [Key.enter, :escape, :char(' '), :char('?')] {
+    if ui.is_pressed(key) { app.is_guide_open = false }
+  }
+}
+
 fn read_keys(edit app: App) {
+  if ui.is_pressed(:char('?')) { app.is_guide_open = true }
+
   // These come first, so that answering a warning with n doesn't turn to the next voyage.
   if app.attempt().warning is not none and (ui.is_pressed(:char('n')) or ui.is_pressed(:escape)) {
     app.obey(:undo)
@@ -150,7 +162,7 @@ fn notice_text(notice: Notice) -> Text {
 fn key_help(app: App) -> Str {
   if app.attempt().warning is not none { return "y flood it   n step back   q quit" }
   match app.attempt().outcome() {
-    :underway => "arrows wade   u undo   r restart   h hint   n/p voyage   q quit"
+    :underway => "arrows wade   u undo   r restart   h hint   n/p voyage   ? guide   q quit"
     :won => "Enter next voyage   u undo   r restart   q quit"
     :flooded => "u undo   r restart   q quit"
   }

@@ -13,9 +13,28 @@ fn play(edit app: App, typed: Str, size: (Int, Int) = (80, 24)) -> Text {
   session.render((edit provider) => with ui.View = edit provider { show(edit app) }).text()
 }
 
-fn screen_after(typed: Str) -> Text {
+fn past_the_guide() -> App {
   var app = App.new()
+  _ = play(edit app, "\r")
+  app
+}
+
+fn screen_after(typed: Str) -> Text {
+  var app = past_the_guide()
   play(edit app, typed)
+}
+
+test "the game opens with the guide, and ? brings it back" {
+  var app = App.new()
+  opening = play(edit app, "")
+  expect opening.contains("THE GIANT GOES WADING")
+    and opening.contains("spills into the next basin")
+  expect not opening.contains("…")
+  expect screen_after("d?") == opening
+}
+
+test "a warning can't be confirmed while the guide hides it" {
+  expect screen_after(into_the_deep + "?y\r") == screen_after(into_the_deep)
 }
 
 test "arrows and letters both move her" {
@@ -65,14 +84,14 @@ test "each voyage keeps its place while another is on the screen" {
 }
 
 test "a screen that's too small says so, and takes no steps" {
-  var app = App.new()
+  var app = past_the_guide()
   expect play(edit app, into_the_deep + "y", each((79, 24), (80, 23))).contains("more room")
-  expect app == App.new()
+  expect app == past_the_guide()
 }
 
 test "the whole game can be played through, and nothing is ever cut off" {
   set_time_limit(120s)
-  var app = App.new(), screen = ""
+  var app = past_the_guide(), screen = ""
   for _ in 0..app.attempts.size {
     route = pilot.shortest_route(app.attempt().sea) else panic("it can't be won")
     for direction in route {
@@ -93,7 +112,7 @@ test "no keys but y flood a village, on a screen of any size" (
   rows: u8,
 ) {
   letters = "wasdwasddddurnph?\r"
-  var app = App.new()
+  var app = past_the_guide()
   _ = play(edit app, choices.map(choice => "{Char(letters[choice % letters.size])}").join(""))
   expect app.attempts.all(attempt => attempt.outcome() is not :flooded)
   _ = play(edit app, "", (Int(columns), Int(rows)))

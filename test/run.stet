@@ -28,6 +28,8 @@ fn main() {
   :started(child) = exec.start(program, options) else panic("it didn't start")
   terminal = Exec.stream(child, :input) else panic("it has no terminal")
   var screen = tui.Pane.new(80, 24, 0)
+  wait_for(terminal, edit screen, "THE GIANT GOES WADING")
+  terminal.add("\r".bytes)
   wait_for(terminal, edit screen, "Wet Ankles")
   terminal.add("ddd".bytes)
   wait_for(terminal, edit screen, "That step would flood Eelwick")
@@ -35,6 +37,10 @@ fn main() {
   wait_for(terminal, edit screen, "Eelwick is flooded")
   terminal.add("rwdddwddsdsddss".bytes)
   wait_for(terminal, edit screen, "Delivered")
+
+  // The last voyage has the most positions, so its hint is the slowest.
+  terminal.add("ph".bytes)
+  wait_for(terminal, edit screen, "She could finish in 42 steps")
   terminal.add("q".bytes)
 
   // Read to the end, since it can't end while the terminal's buffer is full.
