@@ -100,6 +100,16 @@ pub fn Sea.after_step(self, direction: Direction) -> Sea {
       and water.is_at_rest(result.basins, @chart.ridges)
   }
 
+  claim if succeeds {
+    identical(result.chart, @chart) and result.basins.size == @basins.size
+  }
+
+  claim if succeeds {
+    every i in 0..@basins.size {
+      water.kept_water_below_ridges(i, @basins[i], result.basins[i], @chart.ridges)
+    }
+  }
+
   claim if succeeds { stone_count(result.things) == stone_count(@things) }
   claim if succeeds { barge_count(result.things) == barge_count(@things) }
 

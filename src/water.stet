@@ -97,7 +97,12 @@ pub spec fn is_at_rest(basins: [Basin], ridges: [Ridge]) -> Bool {
 }
 
 // Whether a basin has lost no water, or is still full to the crest of a ridge that leads out of it.
-spec fn kept_water_below_ridges(index: Int, before: Basin, after: Basin, ridges: [Ridge]) -> Bool {
+pub spec fn kept_water_below_ridges(
+  index: Int,
+  before: Basin,
+  after: Basin,
+  ridges: [Ridge],
+) -> Bool {
   after.barrels >= before.barrels or any ridge in ridges {
     ridge.from == index and after.barrels >= room_below(after.beds, ridge.crest)
   }
