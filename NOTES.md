@@ -20,3 +20,9 @@
 - Water flows round the giant and the stones, so neither can dam a channel or a ridge.
 - Whether a push works depends on the water before it. So she can float a barge by standing in a deep place beside it, even if it grounds again as she follows.
 - A square holds one thing, so a sunken stone blocks the giant and barges at any depth.
+- A stone on a mill stays there. A voyage may have a spare stone, which needn't be delivered.
+- Grass, mills and villages hold no water, however high it stands.
+- A map's digits are depths below the usual waterline, and don't change with the level.
+- While a warning is up, the key that raised it does nothing, so holding it down is harmless. Any other direction steps back.
+- On a terminal smaller than 80 by 24 the game takes no keys but quit, so that a warning can't be confirmed unseen.
+- A voyage counts as won only while it stands finished, so undoing or restarting it takes it off the count.

@@ -192,7 +192,7 @@ pub const all: List<Voyage> = [
   Voyage {
     title: "The Promise",
     story: "The last two mills. One needs the sea high and the other needs it low, and water "
-      + "that goes into the pan isn't coming back.",
+      + "that goes into the pan is hard to get back.",
     par: 42,
     plan: Plan {
       map: """
