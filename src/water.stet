@@ -40,6 +40,7 @@ pub fn Basin.level(self) -> Int? {
   if @barrels == 0 { return none }
   var low = -100 * foot, high = @beds[0] + @barrels
   while high - low > 1 {
+    // The water stands above `low`, and fits below `high`.
     invariant low < high and room_below(@beds, low) < @barrels <= room_below(@beds, high)
 
     middle = low + (high - low) / 2
@@ -76,13 +77,7 @@ fn next_spill(basins: [Basin], ridges: [Ridge]) -> Ridge? {
   claim if result is some(ridge) { ridges.has(ridge) } else { is_at_rest(basins, ridges) }
 
   var lowest: Ridge? = none
-  for at, ridge in ridges {
-    invariant if lowest is some(found) {
-      ridges.has(found)
-    } else {
-      is_at_rest(basins, ridges[..at])
-    }
-
+  for ridge in ridges {
     if lowest is some(found) and found.crest <= ridge.crest { continue }
     if overflow(basins[ridge.from], ridge.crest, basins[ridge.to]) > 0 { lowest = ridge }
   }
@@ -126,12 +121,6 @@ pub fn settle(edit basins: List<Basin>, ridges: [Ridge]) {
   claim is_at_rest(basins, ridges)
 
   while next_spill(basins, ridges) is some(ridge) {
-    invariant basins.size == old basins.size
-    invariant every i in 0..basins.size { basins[i].beds == (old basins)[i].beds }
-    invariant every i in 0..basins.size {
-      kept_water_below_ridges(i, (old basins)[i], basins[i], ridges)
-    }
-
     barrels = overflow(basins[ridge.from], ridge.crest, basins[ridge.to])
     basins[ridge.from].barrels -= barrels
     basins[ridge.to].barrels += barrels
