@@ -95,9 +95,9 @@ fn background(sea: Sea, square: Size) -> Color {
     :crag => :rgb(70, 68, 72)
     :village(village) if sea.flooded().has(village) => water_color(0, 1)
     :grass | :mill | :village(_) => {
-      // A faint checker makes squares easy to count.
+      // A faint checker makes squares easy to count. With more blue, 256 colors would make it gray.
       is_even = (square % sea.chart.columns + square / sea.chart.columns) % 2 == 0
-      if is_even { :rgb(66, 125, 56) } else { :rgb(60, 116, 52) }
+      if is_even { :rgb(76, 132, 36) } else { :rgb(69, 123, 32) }
     }
     :bed(bed) if sea.is_wet(square) => water_color(bed.basin, feet_down(bed))
     :bed(bed) if bed.kind is :ridge => :rgb(125, 105, 80)
