@@ -17,8 +17,29 @@ pub type App {
   pub readonly current: Size = 0,
   // The answer to the last command, if the sea doesn't show it.
   pub readonly notice: Notice? = none,
+  // Whether the current voyage's warning has been on the screen. Until then it can't be confirmed.
+  pub readonly is_warning_seen: Bool = false,
   pub is_guide_open: Bool = true,
 }
+  // A village is only ever flooded by a warning that has been seen, and just as it showed.
+  claim every method {
+    @attempts.size == old @attempts.size and every i in 0..@attempts.size {
+      if (old @attempts)[i].sea.are_doorsteps_dry() and not @attempts[i].sea.are_doorsteps_dry() {
+        old @is_warning_seen
+          and i == old @current
+          and (old @attempts)[i].warning is some(warning)
+          and identical(@attempts[i].sea, warning.sea)
+      }
+    }
+  }
+
+  // Seeing one warning doesn't count for any other.
+  claim if @is_warning_seen { @attempts.get(@current)?.warning is not none }
+  claim every method except [mark_warning_seen] {
+    if @is_warning_seen {
+      old @is_warning_seen and @current == old @current and identical(@attempts, old @attempts)
+    }
+  }
 
 pub fn App.new() -> App {
   App { attempts: voyages.all.map(voyage => Attempt.new(Sea.new(Chart.new(voyage.plan)))) }
@@ -28,6 +49,17 @@ pub fn App.voyage(self) -> read Voyage { voyages.all[@current] }
 pub fn App.attempt(self) -> read Attempt { @attempts[@current] }
 
 pub fn App.voyages_won(self) -> Size { @attempts.count(attempt => attempt.outcome() is :won) }
+
+pub fn App.has_unseen_warning(self) -> Bool {
+  @attempt().warning is not none and not @is_warning_seen
+}
+
+// The view calls this once it has drawn the warning.
+pub fn App.mark_warning_seen(edit self) {
+  claim identical(@attempts, old @attempts) and @current == old @current
+
+  @is_warning_seen = @attempt().warning is not none
+}
 
 pub fn App.obey(edit self, command: Command) {
   // A village is only ever flooded by confirming the warning on the screen.
@@ -41,25 +73,35 @@ pub fn App.obey(edit self, command: Command) {
     }
   }
 
-  // The search can take most of a second, so a key that's held down mustn't repeat it.
-  if command is :hint and @notice is some(:hint(_)) { return }
+  if @ignores(command) { return }
 
   @notice = none
+  @is_warning_seen = false
   edit attempt = @attempts[@current]
   match command {
-    :go(direction) => if attempt.warning is some(warning) {
-      // A key that's held down mustn't dismiss the warning that it brought up.
-      if direction != warning.direction { attempt.undo() }
+    :go(direction) => if attempt.warning is not none {
+      attempt.undo()
     } else if attempt.outcome() is :underway {
       attempt.step(direction) catch refusal { @notice = :refused(refusal) }
     }
     :confirm => attempt.confirm()
     :undo => attempt.undo()
     :restart => attempt.restart()
-    :hint => if attempt.warning is none and attempt.outcome() is :underway {
+    :hint => if attempt.outcome() is :underway {
       @notice = :hint(pilot.shortest_route(attempt.sea))
     }
     :next_voyage => @current = (@current + 1) % @attempts.size
     :previous_voyage => @current = (@current - 1).floor_mod(@attempts.size)
+  }
+}
+
+fn App.ignores(self, command: Command) -> Bool {
+  match command {
+    // A key that's held down mustn't dismiss the warning that it brought up.
+    :go(direction) => @attempt().warning?.direction == direction
+    :confirm => @has_unseen_warning()
+    // The search can take most of a second, so a key that's held down mustn't repeat it.
+    :hint => @notice is some(:hint(_)) or @attempt().warning is not none
+    :undo | :restart | :next_voyage | :previous_voyage => false
   }
 }

@@ -2,6 +2,7 @@
 import sockets { FakeSignals }
 import system { FakeEnv, FakeLog, FakeStdin, FakeStdout }
 import unix { FakeTerminal }
+import extra/tui
 
 with Env = FakeEnv.new(),
   Log = FakeLog.new(),
@@ -19,6 +20,27 @@ test "q quits, and the terminal is put back" {
 
   // Only the cells that change are sent, so a later screen's words may arrive one by one.
   expect Stdout.out.contains("THE GIANT GOES WADING") and Stdout.out.contains("Ankles")
+}
+
+// Whether the terminal showed this at any time.
+fn has_drawn(text: Str) -> Bool {
+  var pane = tui.Pane.new(80, 24, 0)
+  for piece in Stdout.out.chunks(16) {
+    _ = pane.push(piece)
+    if pane.frame(0).text().contains(text) { return true }
+  }
+
+  false
+}
+
+test "a y in the same write as the step floods nothing, but one that answers the warning does" {
+  run_as_written()
+  for (time, typed) in [(1s, "\r"), (2s, "d"), (3s, "d"), (4s, "dy")] { Stdin.after(time, typed) }
+  answers = each(false, true)
+  if answers { Stdin.after(5s, "y") }
+  Stdin.after(6s, "q")
+  expect main() == 0 and has_drawn("That step would flood Eelwick")
+  expect has_drawn("Eelwick is flooded") == answers
 }
 
 test "Ctrl-C isn't a success" {

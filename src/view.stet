@@ -13,6 +13,9 @@ const min_columns = 80
 const min_rows = 24
 const beat_time = 700ms
 
+// Nobody reacts to a warning faster than this, so an earlier y was typed without seeing it.
+const time_to_see = 200ms
+
 const alarm = Style { color: :red, bold: true }
 const cheer = Style { color: :green, bold: true }
 const quiet = Style { dim: true }
@@ -63,6 +66,12 @@ fn read_guide_keys(edit app: App) {
 }
 
 fn read_keys(edit app: App) {
+  // Keys that arrive together are all handled before anything is drawn, but a timer only fires
+  // after a frame. Only a pass that draws the warning may run this one.
+  if app.has_unseen_warning() and ui.after("warning {app.current}", time_to_see) {
+    app.mark_warning_seen()
+  }
+
   if ui.is_pressed(:char('?')) { app.is_guide_open = true }
 
   // These come first, so that answering a warning with n doesn't turn to the next voyage.
@@ -160,6 +169,7 @@ fn notice_text(notice: Notice) -> Text {
 }
 
 fn key_help(app: App) -> Str {
+  if app.has_unseen_warning() { return "             n step back   q quit" }
   if app.attempt().warning is not none { return "y flood it   n step back   q quit" }
   match app.attempt().outcome() {
     :underway => "arrows wade   u undo   r restart   h hint   n/p voyage   ? guide   q quit"

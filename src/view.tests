@@ -4,13 +4,24 @@ import ./pilot
 const right = "\x1b[C"
 
 // On the first voyage, the last of these steps would flood Eelwick.
-const into_the_deep = "ddd"
+const into_the_deep = "ddd|"
 
-fn play(edit app: App, typed: Str, size: (Int, Int) = (80, 24)) -> Text {
-  var session = ui.Session.new(size)
-  _ = session.render((edit provider) => with ui.View = edit provider { show(edit app) })
+// The next frame, after some time has passed and then some keys have arrived together.
+fn next_frame(edit session: ui.Session, edit app: App, wait: Duration, typed: Str = "") -> Text {
+  session.advance(wait)
   session.send_keys(typed, uses_alt: false)
   session.render((edit provider) => with ui.View = edit provider { show(edit app) }).text()
+}
+
+// At a `|` the player stops to look. The clock then starts again, so that the ripples stay put.
+fn play(edit app: App, typed: Str, size: (Int, Int) = (80, 24)) -> Text {
+  (burst, rest) = typed.cut('|')
+  var session = ui.Session.new(size)
+  _ = next_frame(edit session, edit app, 0ms)
+  screen = next_frame(edit session, edit app, 0ms, burst)
+  later = rest else return screen
+  _ = next_frame(edit session, edit app, 1s)
+  play(edit app, later, size)
 }
 
 fn past_the_guide() -> App {
@@ -55,6 +66,54 @@ test "a flood is shown before it's confirmed, just as it will be" {
   flooded = screen_after(into_the_deep + "y")
   expect flooded.contains("Eelwick is flooded.") and flooded.contains("Steps 3 ")
   expect warned.lines()[4..20] == flooded.lines()[4..20]
+}
+
+test "a y that arrives with the step leaves the warning up, to be seen and answered" {
+  // The last three replace a warning that has been seen, or come back to it from another voyage.
+  typed = each("dd|dy", "dddyyy", "ddd?|\ry", "ddd|ndy", "ddd|rdddy", "ddd|pny")
+  expect screen_after(typed).contains("That step would flood Eelwick")
+  expect screen_after(typed + "|y").contains("Eelwick is flooded.")
+}
+
+test "y is offered and taken a fifth of a second after the step, even if its key is held" {
+  var app = past_the_guide(), session = ui.Session.new((80, 24))
+  expect not next_frame(edit session, edit app, 0ms, "ddd").contains("y flood it")
+
+  early = next_frame(edit session, edit app, 199ms, "dy")
+  expect early.contains("That step would flood") and not early.contains("y flood it")
+  expect next_frame(edit session, edit app, 1ms, "d").contains("y flood it")
+  expect next_frame(edit session, edit app, 0ms, "dy").contains("Eelwick is flooded.")
+}
+
+test "the time that a warning spends on too small a screen doesn't count" {
+  var app = past_the_guide(), session = ui.Session.new((80, 24))
+  _ = next_frame(edit session, edit app, 0ms, "ddd")
+  session.resize((80, 23))
+  _ = next_frame(edit session, edit app, 0ms)
+  _ = next_frame(edit session, edit app, 1s)
+  session.resize((80, 24))
+  expect next_frame(edit session, edit app, 1s, "y").contains("That step would flood")
+}
+
+type Typed = d | a | y | n | u | r | p | guide
+data Burst { keys: List<Typed> where it.size <= 4, is_after_pause: Bool, is_screen_small: Bool }
+type Bursts = List<Burst> where it.size <= 12
+
+test "however the keys are bunched, a flood only follows a frame with its warning" (
+  bursts: Bursts,
+) {
+  var app = past_the_guide(), session = ui.Session.new((80, 24)), warned_of = List<Sea>()
+  _ = next_frame(edit session, edit app, 0ms, "dd")
+  for burst in bursts {
+    session.resize((80, if burst.is_screen_small { 23 } else { 24 }))
+    typed = burst.keys.map(key => if key is :guide { "?" } else { key.name }).join("")
+    screen = next_frame(edit session, edit app, if burst.is_after_pause { 1s } else { 0ms }, typed)
+    for attempt in app.attempts {
+      expect attempt.outcome() is not :flooded or warned_of.has(attempt.sea)
+    }
+
+    if screen.contains("That step would flood") { warned_of.push(app.attempt().shown()) }
+  }
 }
 
 test "holding the key down or pressing Enter leaves the warning up" {
@@ -111,7 +170,7 @@ test "no keys but y flood a village, on a screen of any size" (
   columns: u8,
   rows: u8,
 ) {
-  letters = "wasdwasddddurnph?\r"
+  letters = "wasdwasddddurnph?\r|"
   var app = past_the_guide()
   _ = play(edit app, choices.map(choice => "{Char(letters[choice % letters.size])}").join(""))
   expect app.attempts.all(attempt => attempt.outcome() is not :flooded)

@@ -31,8 +31,11 @@ fn main() {
   wait_for(terminal, edit screen, "THE GIANT GOES WADING")
   terminal.add("\r".bytes)
   wait_for(terminal, edit screen, "Wet Ankles")
-  terminal.add("ddd".bytes)
+
+  // This y arrives before the warning is drawn, so it doesn't count.
+  terminal.add("dddy".bytes)
   wait_for(terminal, edit screen, "That step would flood Eelwick")
+  wait_for(terminal, edit screen, "y flood it")
   terminal.add("y".bytes)
   wait_for(terminal, edit screen, "Eelwick is flooded")
   terminal.add("rwdddwddsdsddss".bytes)
