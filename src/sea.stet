@@ -93,6 +93,12 @@ spec fn barge_count(things: [Thing]) -> Int {
   things.count(thing => thing is :barge | :laden_barge)
 }
 
+// The water as it was before a step, on the beds as they are after it.
+spec fn before_spilling(before: [Basin], after: [Basin]) -> [Basin] {
+  range_list(0, min(before.size, after.size))
+    .map(i => { Basin { beds: after[i].beds, barrels: before[i].barrels } })
+}
+
 // The sea after the giant takes one step, and the water has come to rest.
 pub fn Sea.after_step(self, direction: Direction) -> Sea {
   claim if succeeds {
@@ -107,7 +113,12 @@ pub fn Sea.after_step(self, direction: Direction) -> Sea {
   claim if succeeds {
     every i in 0..@basins.size {
       water.kept_water_below_ridges(i, @basins[i], result.basins[i], @chart.ridges)
+        and water.gained_only_by_ridge(i, @basins[i], result.basins[i], @chart.ridges)
     }
+  }
+
+  claim if succeeds {
+    water.has_only_spilled(before_spilling(@basins, result.basins), result.basins, @chart.ridges)
   }
 
   claim if succeeds { stone_count(result.things) == stone_count(@things) }
@@ -156,7 +167,9 @@ fn Sea.open_square(self, square: Size, direction: Direction) -> Size {
 fn Sea.rearranged(self, giant: Size, take things: List<Thing>) -> Sea {
   var basins = copy @basins
   for i, edit basin in basins { basin.beds = beds(@chart.outlines[i], giant, things) }
+  spec displaced = basins
   water.settle(edit basins, @chart.ridges)
+  prove displaced == before_spilling(@basins, basins)
   Sea { chart: @chart, giant, things, basins }
 }
 

@@ -57,10 +57,19 @@ pub spec fn would_run(source: Basin, crest: Int, target: Basin) -> Bool {
     and target.barrels < room_below(target.beds, level - 1)
 }
 
+// Whether some height parts these top barrels of `source` from where they'd lie in `target`.
+spec fn runs_downhill(source: Basin, barrels: Int, target: Basin) -> Bool {
+  any height: Int {
+    source.barrels - barrels >= room_below(source.beds, height)
+      and target.barrels + barrels <= room_below(target.beds, height)
+  }
+}
+
 // How much of the top layer of `source` runs over a crest into `target`.
 fn overflow(source: Basin, crest: Height, target: Basin) -> Size {
   claim (result > 0) == would_run(source, crest, target)
   claim result == 0 or source.barrels - result >= room_below(source.beds, crest)
+  claim result == 0 or runs_downhill(source, result, target)
 
   if not source.is_above(crest) { return 0 }
   below = (source.level() else panic("water above a crest has a level")) - 1
@@ -75,6 +84,7 @@ fn next_spill(basins: [Basin], ridges: [Ridge]) -> Ridge? {
   require ridges.all(ridge => ridge.from < basins.size and ridge.to < basins.size)
 
   claim if result is some(ridge) { ridges.has(ridge) } else { is_at_rest(basins, ridges) }
+  claim if result is some(ridge) { is_first_to_spill(ridge, basins, ridges) }
 
   var lowest: Ridge? = none
   for ridge in ridges {
@@ -83,6 +93,12 @@ fn next_spill(basins: [Basin], ridges: [Ridge]) -> Ridge? {
   }
 
   lowest
+}
+
+spec fn is_first_to_spill(ridge: Ridge, basins: [Basin], ridges: [Ridge]) -> Bool {
+  would_run(basins[ridge.from], ridge.crest, basins[ridge.to]) and every other in ridges {
+    other.crest >= ridge.crest or not would_run(basins[other.from], other.crest, basins[other.to])
+  }
 }
 
 pub spec fn is_at_rest(basins: [Basin], ridges: [Ridge]) -> Bool {
@@ -103,6 +119,48 @@ pub spec fn kept_water_below_ridges(
   }
 }
 
+// Whether all that has changed is that some water from above this ridge has run down over it.
+spec fn has_spilled_over(ridge: Ridge, before: [Basin], after: [Basin]) -> Bool {
+  if after.size != before.size { return false }
+  barrels = before[ridge.from].barrels - after[ridge.from].barrels
+  barrels > 0
+    and after[ridge.from].barrels >= room_below(before[ridge.from].beds, ridge.crest)
+    and after[ridge.to].barrels == before[ridge.to].barrels + barrels
+    and runs_downhill(before[ridge.from], barrels, before[ridge.to])
+    and every i in 0..before.size {
+      after[i].beds == before[i].beds
+        and (i == ridge.from or i == ridge.to or after[i].barrels == before[i].barrels)
+    }
+}
+
+spec fn is_one_spill(before: [Basin], after: [Basin], ridges: [Ridge]) -> Bool {
+  ridges.all(ridge => ridge.from < before.size and ridge.to < before.size) and any ridge in ridges {
+    is_first_to_spill(ridge, before, ridges) and has_spilled_over(ridge, before, after)
+  }
+}
+
+// How the basins stood at first, and after each spill.
+spec data Course { stages: List<List<Basin>> }
+
+spec fn is_course(course: Course, before: [Basin], after: [Basin], ridges: [Ridge]) -> Bool {
+  course.stages.size > 0
+    and course.stages[0] == before
+    and course.stages[course.stages.size - 1] == after
+    and every i in 1..course.stages.size {
+      is_one_spill(course.stages[i - 1], course.stages[i], ridges)
+    }
+}
+
+// Whether nothing but spills, one after another, lead from `before` to `after`.
+pub spec fn has_only_spilled(before: [Basin], after: [Basin], ridges: [Ridge]) -> Bool {
+  any course: Course { is_course(course, before, after, ridges) }
+}
+
+// Whether a basin has gained no water, or has a ridge that leads into it.
+pub spec fn gained_only_by_ridge(index: Int, before: Basin, after: Basin, ridges: [Ridge]) -> Bool {
+  after.barrels <= before.barrels or any ridge in ridges { ridge.to == index }
+}
+
 // Lets the water run until it's at rest.
 pub fn settle(edit basins: List<Basin>, ridges: [Ridge]) {
   require ridges.all(ridge => ridge.from < basins.size and ridge.to < basins.size)
@@ -120,9 +178,22 @@ pub fn settle(edit basins: List<Basin>, ridges: [Ridge]) {
 
   claim is_at_rest(basins, ridges)
 
+  // Water arrives only over a ridge, from a basin where it stood above the crest.
+  claim has_only_spilled(old basins, basins, ridges)
+  claim if is_at_rest(old basins, ridges) { basins == old basins }
+  claim every i in 0..basins.size { gained_only_by_ridge(i, (old basins)[i], basins[i], ridges) }
+
+  spec var course = Course { stages: [basins] }
   while next_spill(basins, ridges) is some(ridge) {
+    invariant is_course(course, old basins, basins, ridges)
+
+    spec before = basins
     barrels = overflow(basins[ridge.from], ridge.crest, basins[ridge.to])
     basins[ridge.from].barrels -= barrels
     basins[ridge.to].barrels += barrels
+    prove ridge.from != ridge.to
+    prove has_spilled_over(ridge, before, basins)
+    prove is_one_spill(before, basins, ridges)
+    spec course = Course { stages: course.stages + [basins] }
   }
 }

@@ -41,6 +41,12 @@ test "water runs on through a full basin" {
   expect settled([flat(4, 100), flat(2, 10), flat(20, 0)], ridges) == [40, 10, 60]
 }
 
+test "a basin gets nothing while no water reaches its ridge, however low it lies" {
+  ridges = both_ways(0, 2, 10) + both_ways(2, 1, 30)
+  pit = Basin { beds: [-50], barrels: 0 }
+  expect settled([flat(4, 60), pit, flat(9, 0)], ridges) == [40, 0, 20]
+}
+
 type Low = Int where -6 <= it <= 6
 type Pool { bed: Low, other_beds: [Low; 2], barrels: u8 }
 
