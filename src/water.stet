@@ -3,6 +3,7 @@
 //
 // Heights are in tenths of an inch above the usual waterline. A barrel is the unit of water, and
 // covers one square to a depth of one tenth of an inch.
+part proofs/water
 
 pub const inch = 10
 pub const foot = 12 * inch
@@ -177,6 +178,7 @@ pub fn settle(edit basins: List<Basin>, ridges: [Ridge]) {
   }
 
   claim is_at_rest(basins, ridges)
+  claim terminates
 
   // Water arrives only over a ridge, from a basin where it stood above the crest.
   claim has_only_spilled(old basins, basins, ridges)
@@ -184,7 +186,10 @@ pub fn settle(edit basins: List<Basin>, ridges: [Ridge]) {
   claim every i in 0..basins.size { gained_only_by_ridge(i, (old basins)[i], basins[i], ridges) }
 
   spec var course = Course { stages: [basins] }
+  spec total = basins.sum(basin => basin.barrels)
   while next_spill(basins, ridges) is some(ridge) {
+    invariant basins.sum(basin => basin.barrels) == total
+    decreases energy(basins, 100 * foot + total)
     invariant is_course(course, old basins, basins, ridges)
 
     spec before = basins
@@ -192,6 +197,7 @@ pub fn settle(edit basins: List<Basin>, ridges: [Ridge]) {
     basins[ridge.from].barrels -= barrels
     basins[ridge.to].barrels += barrels
     prove ridge.from != ridge.to
+    proof spill_loses_energy(before, basins, ridge.from, ridge.to, barrels, total)
     prove has_spilled_over(ridge, before, basins)
     prove is_one_spill(before, basins, ridges)
     spec course = Course { stages: course.stages + [basins] }
