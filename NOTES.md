@@ -19,6 +19,7 @@
 - Where water stands above several ridges, the lowest spills first.
 - Water flows round the giant and the stones, so neither can dam a channel or a ridge.
 - Whether a push works depends on the water before it. So she can float a barge by standing in a deep place beside it, even if it grounds again as she follows.
+- A stone rolls off a barge onto any dry square, even if the barge is aground. She stays where she is.
 - A square holds one thing, so a sunken stone blocks the giant and barges at any depth.
 - A stone on a mill stays there. A voyage may have a spare stone, which needn't be delivered.
 - Grass, mills and villages hold no water, however high it stands.

@@ -70,8 +70,23 @@ pub fn Chart.new(plan: Plan) -> Chart {
 
 pub fn Chart.rows(self) -> Size { @grounds.size / @columns }
 
+// What `beside` means, without the table of directions.
+pub spec fn Chart.square_beside(self, square: Size, direction: Direction) -> Int? {
+  column = square % @columns
+  next = match direction {
+    :up => square - @columns
+    :down => square + @columns
+    :left => if column > 0 { square - 1 } else { -1 }
+    :right => if column < @columns - 1 { square + 1 } else { -1 }
+  }
+
+  if 0 <= next < @grounds.size / @columns * @columns { next } else { none }
+}
+
 // The next square that way, or none at the edge of the map.
 pub fn Chart.beside(self, square: Size, direction: Direction) -> Size? {
+  claim result == @square_beside(square, direction)
+
   column = square % @columns + direction.east
   row = square / @columns + direction.south
   if 0 <= column < @columns and 0 <= row < @rows() { row * @columns + column } else { none }

@@ -99,6 +99,51 @@ spec fn before_spilling(before: [Basin], after: [Basin]) -> [Basin] {
     .map(i => { Basin { beds: after[i].beds, barrels: before[i].barrels } })
 }
 
+// Whether there's more than `depth` of water over the floor of this square.
+spec fn Sea.is_deeper_than(self, square: Size, depth: Int) -> Bool {
+  @chart.grounds.get(square) is some(:bed(bed))
+    and @basins.get(bed.basin) is some(basin)
+    and basin.barrels > room_below(basin.beds, bed.floor + depth)
+}
+
+spec fn Sea.is_open(self, square: Size) -> Bool {
+  @chart.grounds.get(square) is some(:grass | :mill | :bed(_))
+}
+
+// Whether the giant has a square to herself, and nothing stands on a crag or a village.
+spec fn Sea.is_in_order(self) -> Bool {
+  @things.get(@giant) == some(:nothing)
+    and @is_open(@giant)
+    and every square in 0..@things.size { @things[square] is :nothing or @is_open(square) }
+}
+
+// The rules for pushing: what's left on `from` and on `to`, or none if the push isn't allowed.
+spec fn Sea.pushed(self, from: Size, to: Size) -> (Thing, Thing)? {
+  if not @is_open(to) { return none }
+  rolls = @chart.grounds.get(from) is not some(:mill) and not @is_deeper_than(from, 0)
+  sails = @is_deeper_than(from, 3 * inch - 1) and @is_deeper_than(to, 3 * inch - 1)
+  match (@things.get(from), @things.get(to)) {
+    (some(:stone), some(:nothing)) if rolls => (:nothing, :stone)
+    (some(:stone), some(:barge)) if rolls => (:nothing, :laden_barge)
+    (some(:barge), some(:nothing)) if sails => (:nothing, :barge)
+    (some(:laden_barge), some(:nothing)) if sails => (:nothing, :laden_barge)
+    (some(:laden_barge), some(:nothing)) if not @is_deeper_than(to, 0) => (:barge, :stone)
+    else => none
+  }
+}
+
+// Where the giant and everything else stand after a step, or none if the step isn't allowed.
+pub spec fn Sea.places_after(self, direction: Direction) -> (Size, [Thing])? {
+  next = try @chart.square_beside(@giant, direction)
+  if not @is_open(next) { return none }
+  if @things.get(next) == some(:nothing) { return (next, @things) }
+
+  beyond = try @chart.square_beside(next, direction)
+  (left, arrived) = try @pushed(next, beyond)
+  things = @things.with_item_at(next, left).with_item_at(beyond, arrived)
+  (if left is :nothing { next } else { @giant }, things)
+}
+
 // The sea after the giant takes one step, and the water has come to rest.
 pub fn Sea.after_step(self, direction: Direction) -> Sea {
   claim if succeeds {
@@ -123,6 +168,37 @@ pub fn Sea.after_step(self, direction: Direction) -> Sea {
 
   claim if succeeds { stone_count(result.things) == stone_count(@things) }
   claim if succeeds { barge_count(result.things) == barge_count(@things) }
+
+  // Just the steps that the rules allow are taken, and each puts everything where they say.
+  claim if @places_after(direction) is some((giant, things)) {
+    succeeds and result.giant == giant and result.things == things
+  } else {
+    fails
+  }
+
+  // Whatever those rules say, nothing jumps: only the two squares in front of her can change.
+  claim if succeeds {
+    @chart.square_beside(@giant, direction) is some(next)
+      and (result.giant == next or result.giant == @giant)
+      and result.things.size == @things.size
+      and every square in 0..@things.size {
+        result.things[square] == @things[square]
+          or square == next
+          or @chart.square_beside(next, direction) == some(square)
+      }
+  }
+
+  // A stone that's on a mill or in the water stays there.
+  claim if succeeds {
+    every square in 0..@things.size {
+      if @things[square] is :stone
+          and (@chart.grounds.get(square) is some(:mill) or @is_deeper_than(square, 0)) {
+        result.things.get(square) == some(:stone)
+      }
+    }
+  }
+
+  claim if succeeds and @is_in_order() { result.is_in_order() }
 
   next = @open_square(@giant, direction)
   if @things[next] is :nothing { return @rearranged(next, @things) }
@@ -174,10 +250,14 @@ fn Sea.rearranged(self, giant: Size, take things: List<Thing>) -> Sea {
 }
 
 pub fn Sea.is_wet(self, square: Size) -> Bool {
+  claim result == @is_deeper_than(square, 0)
+
   @chart.bed(square) is some(bed) and @basins[bed.basin].is_above(bed.floor)
 }
 
 pub fn Sea.floats_barge(self, square: Size) -> Bool {
+  claim result == @is_deeper_than(square, 3 * inch - 1)
+
   @chart.bed(square) is some(bed) and @basins[bed.basin].is_above(bed.floor + draft - 1)
 }
 

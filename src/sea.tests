@@ -119,3 +119,10 @@ test "a barge carries one stone at a time" {
     """)
   expect walked(start, "rddru") fails Refusal.no_room
 }
+
+test "a laden barge stops at the shallows, and unloads onto a dry ford even while aground" {
+  expect walked(sea_of(".G .o 1B f"), "rr") fails Refusal.shallow
+
+  unloaded = walked(sea_of(".G .o sB f\n# # 1 1", [-10]), "rr")
+  expect unloaded.things[2..4] == [:barge, :stone] and unloaded.giant == 1
+}

@@ -29,6 +29,16 @@ test "every voyage starts dry and at rest, with each village beside some water" 
   expect sea.chart.villages.all(village => not village.basins.is_empty())
 }
 
+// A step is proved to keep pieces off crags and villages, if that's how they start.
+test "every voyage starts with one giant, and each piece on ground that it can stand on" {
+  sea = start(all[each(0..all.size)].plan)
+  expect sea.chart.pieces.count(piece => piece.1 == 'G') == 1 and sea.things[sea.giant] is :nothing
+  for (square, piece) in sea.chart.pieces {
+    ground = sea.chart.grounds[square]
+    expect ground is :bed(_) or (ground is :grass and piece != 'B')
+  }
+}
+
 test "a voyage with a ridge can't be won without spilling over it" {
   set_time_limit(120s)
   var plan = all[each(0..all.size)].plan
