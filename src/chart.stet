@@ -51,6 +51,8 @@ pub data Chart {
 
 // Plans are part of the program, so a mistake in one is a panic.
 pub fn Chart.new(plan: Plan) -> Chart {
+  claim result.has_every_ridge_and_shore() and result.has_only_real_ridges_and_shores()
+
   rows = plan.map.lines().map(line => line.words().map(word => word.char_list()))
   columns = rows[0].size
   if rows.any(row => row.size != columns) { panic("a map's rows differ in length") }
@@ -96,7 +98,16 @@ pub fn Chart.bed(self, square: Size) -> Bed? {
   if @grounds[square] is :bed(bed) { bed } else { none }
 }
 
+spec fn Chart.are_neighbors(self, square: Size, next: Size) -> Bool {
+  @square_beside(square, :up) == some(next)
+    or @square_beside(square, :down) == some(next)
+    or @square_beside(square, :left) == some(next)
+    or @square_beside(square, :right) == some(next)
+}
+
 fn Chart.neighbors(self, square: Size) -> List<Size> {
+  claim every next: Size { result.has(next) == @are_neighbors(square, next) }
+
   Direction.all.filter_map(direction => @beside(square, direction))
 }
 
@@ -152,11 +163,75 @@ fn Chart.divide_into_basins(edit self, waters: [(Text, Floor)]) {
   }
 }
 
+// The ridge that water would cross from one square to another, if they lie in different basins.
+spec fn ridge_between(grounds: [Ground], square: Size, next: Size) -> Ridge? {
+  (some(:bed(here)), some(:bed(there))) = (grounds.get(square), grounds.get(next)) else return none
+  if here.basin == there.basin { return none }
+  Ridge { from: here.basin, to: there.basin, crest: max(here.floor, there.floor) }
+}
+
+// A village and a basin, if one square is that village and the other lies in that basin.
+spec fn shore_between(grounds: [Ground], square: Size, next: Size) -> (Size, Size)? {
+  match (grounds.get(square), grounds.get(next)) {
+    (some(:village(village)), some(:bed(bed))) => (village, bed.basin)
+    else => none
+  }
+}
+
+spec fn Chart.has_border(self, square: Size, next: Size) -> Bool {
+  (if ridge_between(@grounds, square, next) is some(ridge) { @ridges.has(ridge) })
+    and if shore_between(@grounds, square, next) is some((village, basin)) {
+      village < @villages.size and @villages[village].basins.has(basin)
+    }
+}
+
+pub spec fn Chart.has_every_ridge_and_shore(self) -> Bool {
+  every square: Size, next: Size {
+    if @are_neighbors(square, next) { @has_border(square, next) }
+  }
+}
+
+pub spec fn Chart.has_only_real_ridges_and_shores(self) -> Bool {
+  every ridge in @ridges {
+    any square: Size, next: Size {
+      @are_neighbors(square, next) and ridge_between(@grounds, square, next) == some(ridge)
+    }
+  }
+    and every index, village in @villages {
+      every basin in village.basins {
+        any square: Size, next: Size {
+          @are_neighbors(square, next)
+            and shore_between(@grounds, square, next) == some((index, basin))
+        }
+      }
+    }
+}
+
 // Wherever two basins touch there's a ridge, as high as the higher square. So a ford that parts
 // two seas holds water back too.
 fn Chart.find_ridges_and_shores(edit self) {
+  proved require @ridges.is_empty() and every village in @villages { village.basins.is_empty() }
+  claim @has_every_ridge_and_shore() and @has_only_real_ridges_and_shores()
+
   for square in 0..@grounds.size {
-    for next in @neighbors(square) {
+    invariant @has_only_real_ridges_and_shores()
+    invariant every done in 0..square {
+      every next: Size {
+        if @are_neighbors(done, next) { @has_border(done, next) }
+      }
+    }
+
+    neighbors = @neighbors(square)
+    for at, next in neighbors {
+      invariant @has_only_real_ridges_and_shores()
+      invariant every done in 0..square {
+        every other: Size {
+          if @are_neighbors(done, other) { @has_border(done, other) }
+        }
+      }
+
+      invariant every i in 0..at { @has_border(square, neighbors[i]) }
+
       there = @bed(next) else continue
       match @grounds[square] {
         :bed(here) if here.basin != there.basin => {

@@ -36,6 +36,16 @@ test "a village faces the basins beside it" {
   expect two_seas().villages[0] == Village { name: "Ash", doorstep: 30, basins: [0] }
 }
 
+test "a village between two basins faces both" {
+  chart = Chart.new(Plan {
+    map: "1 A 2\n1 # 2",
+    marks: [('A', :village("Ash", 30))],
+    waters: [("West", 0), ("East", 0)],
+  })
+
+  expect chart.villages[0].basins.sorted() == [0, 1]
+}
+
 test "the map doesn't wrap round" {
   chart = two_seas()
   expect Direction.all.map(direction => chart.beside(4, direction)) == [none, 9, 3, none]

@@ -293,6 +293,9 @@ spec fn Sea.is_dry(self, village: Village) -> Bool {
 // The villages that have water above their doorsteps.
 pub fn Sea.flooded(self) -> List<Size> {
   claim result.is_empty() == @are_doorsteps_dry()
+  claim every index: Size {
+    result.has(index) == (@chart.villages.get(index) is some(village) and not @is_dry(village))
+  }
 
   var flooded = List<Size>()
   for index, village in @chart.villages {

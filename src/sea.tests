@@ -34,6 +34,10 @@ test "water that's spilled can flood a village on the next basin" {
   expect walked(sea_of(".G 3 3 3 r 1 A", [0, 0]), "r").flooded() == [0]
 }
 
+test "a village between two basins is flooded by either" {
+  expect walked(sea_of("1 A 1\n3 .G 3", [0, 0]), each("l", "r")).flooded() == [0]
+}
+
 test "she can't leave the map, or climb a crag or a village" {
   start = sea_of("# .G A 1")
   expect walked(start, "u") fails Refusal.edge
