@@ -51,3 +51,87 @@ test "the map doesn't wrap round" {
   expect Direction.all.map(direction => chart.beside(4, direction)) == [none, 9, 3, none]
   expect Direction.all.map(direction => chart.beside(10, direction)) == [5, none, none, 11]
 }
+
+// Sea is listed three times, so that basins are often large and winding.
+table Square | letter: Char | floor: Int? {
+  shallow    | '1'          | -120
+  middling   | '4'          | -480
+  deep       | '9'          | -1080
+  hollow     | '_'          | -60
+  ridge      | 'r'          | 20
+  ford       | 'f'          | -10
+  sandbank   | 's'          | -15
+  grass      | '.'          | none
+  crag       | '#'          | none
+}
+
+const width = 5
+
+fn touch(a: Int, b: Int) -> Bool {
+  (a % width - b % width).abs() + (a / width - b / width).abs() == 1
+}
+
+// For each square of sea or hollow, the first square that can be reached from it over others.
+fn first_squares(squares: [Square]) -> List<Int?> {
+  var firsts = List<Int?>()
+  for at, square in squares {
+    firsts.push(if square is :shallow | :middling | :deep | :hollow { at } else { none })
+  }
+
+  for _ in 0..squares.size {
+    for a in 0..squares.size {
+      for b in 0..squares.size {
+        if touch(a, b) and firsts[a] is some(x) and firsts[b] is some(y) { firsts[a] = min(x, y) }
+      }
+    }
+  }
+
+  firsts
+}
+
+test "any map is divided into basins as a slow model divides it" (squares: [Square; 20]) {
+  firsts = first_squares(squares)
+  var starts = firsts.filter_map(first => first).sorted()
+  starts.dedup()
+
+  var map = "", beds = List<(Int, Int)?>()
+  for at, square in squares {
+    var nearby = List<Int>()
+    for other, first in firsts {
+      if (other == at or touch(at, other)) and first is some(start) { nearby.push(start) }
+    }
+
+    // A plan may not have a bed that's beside no basin, so grass takes the place of one.
+    if square.floor is some(floor) and nearby.min() is some(start) {
+      beds.push((starts.count(each => each < start), floor))
+      map.push_char(square.letter)
+    } else {
+      beds.push(none)
+      map.push_char(if square.floor is none { square.letter } else { '.' })
+    }
+
+    map.add(if at % width == width - 1 { "\n" } else { " " })
+  }
+
+  chart = Chart.new(Plan {
+    map,
+    marks: [
+      ('_', :bed(:hollow, -60)),
+      ('r', :bed(:ridge, 20)),
+      ('f', :bed(:ford, -10)),
+      ('s', :bed(:sandbank, -15)),
+    ],
+    waters: starts.map(start => ("From {start}", Floor(start))),
+  })
+
+  var outlines = starts.map(start => {
+    Outline { name: "From {start}", first_level: Floor(start), floors: [] }
+  })
+
+  for at, expected in beds {
+    expect chart.bed(at).map(bed => (Int(bed.basin), Int(bed.floor))) == expected
+    if expected is some((basin, floor)) { outlines[basin].floors.push((at, Floor(floor))) }
+  }
+
+  expect chart.outlines == outlines
+}
