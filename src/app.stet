@@ -48,7 +48,13 @@ pub fn App.new() -> App {
 pub fn App.voyage(self) -> read Voyage { voyages.all[@current] }
 pub fn App.attempt(self) -> read Attempt { @attempts[@current] }
 
-pub fn App.voyages_won(self) -> Size { @attempts.count(attempt => attempt.outcome() is :won) }
+pub fn App.voyages_won(self) -> Size {
+  claim result == @attempts.count(attempt => {
+    attempt.sea.are_doorsteps_dry() and attempt.sea.is_every_mill_supplied()
+  })
+
+  @attempts.count(attempt => attempt.outcome() is :won)
+}
 
 pub fn App.has_unseen_warning(self) -> Bool {
   @attempt().warning is not none and not @is_warning_seen
@@ -61,6 +67,34 @@ pub fn App.mark_warning_seen(edit self) {
   @is_warning_seen = @attempt().warning is not none
 }
 
+// What each command has to do to the attempt on the screen.
+spec fn is_obeyed(
+  command: Command,
+  is_warning_seen: Bool,
+  before: Attempt,
+  after: Attempt,
+) -> Bool {
+  is_over = not before.sea.are_doorsteps_dry() or before.sea.is_every_mill_supplied()
+  match (command, before.warning) {
+    (:go(direction), some(warning)) if direction != warning.direction => after.is_undone(before)
+    (:go(direction), none) if not is_over and before.sea.places_after(direction) is not none => {
+      after.is_one_step_on(before, direction)
+    }
+    (:confirm, some(warning)) if is_warning_seen => {
+      identical(after.sea, warning.sea)
+        and identical(after.past, before.past + [before.sea])
+        and after.warning is none
+    }
+    (:undo, _) => after.is_undone(before)
+    (:restart, _) => {
+      identical(after.sea, before.past.first() else before.sea)
+        and after.past.is_empty()
+        and after.warning is none
+    }
+    else => identical(after, before)
+  }
+}
+
 pub fn App.obey(edit self, command: Command) {
   // A village is only ever flooded by confirming the warning on the screen.
   claim @attempts.size == old @attempts.size
@@ -71,6 +105,15 @@ pub fn App.obey(edit self, command: Command) {
         and (old @attempts)[i].warning is some(warning)
         and identical(@attempts[i].sea, warning.sea)
     }
+  }
+
+  // A command changes no voyage but the current one, and that one only as it should.
+  claim every i in 0..@attempts.size {
+    i == old @current or identical(@attempts[i], (old @attempts)[i])
+  }
+
+  claim if old @current < @attempts.size {
+    is_obeyed(command, old @is_warning_seen, (old @attempts)[old @current], @attempts[old @current])
   }
 
   if @ignores(command) { return }

@@ -14,6 +14,11 @@ pub type Attempt {
   claim every earlier in @past { earlier.are_doorsteps_dry() }
   claim @warning is none or @sea.are_doorsteps_dry()
 
+  // However an attempt goes, forward or back, no water, stone or barge is made or lost.
+  claim every earlier in @past { earlier.has_same_stock(@sea) }
+  claim if @warning is some(warning) { warning.sea.has_same_stock(@sea) }
+  claim every method { @sea.has_same_stock(old @sea) }
+
 pub type Outcome = underway | won | flooded
 
 pub fn Attempt.new(take sea: Sea) -> Attempt { Attempt { sea } }
@@ -28,6 +33,12 @@ pub fn Attempt.outcome(self) -> Outcome {
 
 // The sea to draw, which is the result of the step in question if there is one.
 pub fn Attempt.shown(self) -> read Sea {
+  claim if @warning is some(warning) {
+    identical(result, warning.sea)
+  } else {
+    identical(result, @sea)
+  }
+
   if @warning is some(warning) { warning.sea } else { @sea }
 }
 
@@ -36,15 +47,32 @@ pub fn Attempt.before_shown(self) -> read Sea {
   if @warning is none and not @past.is_empty() { @past[@past.size - 1] } else { @sea }
 }
 
+// Whether this is `before` with that step taken, or held as a warning if it floods a village.
+pub spec fn Attempt.is_one_step_on(self, before: Attempt, direction: Direction) -> Bool {
+  some((giant, things)) = before.sea.places_after(direction) else return false
+  next = if @warning is some(warning) { warning.sea } else { @sea }
+  next.giant == giant
+    and next.things == things
+    and if next.are_doorsteps_dry() {
+      @warning is none and identical(@past, before.past + [before.sea])
+    } else {
+      @warning?.direction == direction
+        and identical(@sea, before.sea)
+        and identical(@past, before.past)
+    }
+}
+
 // Takes a step at once, unless it would flood a village. That one becomes the warning.
 pub fn Attempt.step(edit self, direction: Direction) {
   require @warning is none and @outcome() is not :flooded
 
   claim @sea.are_doorsteps_dry()
+  claim succeeds == ((old @sea).places_after(direction) is not none)
   claim if fails { identical(self, old self) }
   claim if succeeds { identical(@shown(), (old @sea).after_step(direction)) }
   claim if @warning is some(warning) {
     not warning.sea.are_doorsteps_dry()
+      and warning.direction == direction
       and identical(@sea, old @sea)
       and identical(@past, old @past)
   }
@@ -66,14 +94,19 @@ pub fn Attempt.confirm(edit self) {
   if @warning.take() is some(warning) { @past.push(replace(edit @sea, warning.sea)) }
 }
 
+// Whether this is `before`, less its warning or else its last step.
+pub spec fn Attempt.is_undone(self, before: Attempt) -> Bool {
+  @warning is none
+    and if before.warning is none and not before.past.is_empty() {
+      identical(@past + [@sea], before.past)
+    } else {
+      identical(@sea, before.sea) and identical(@past, before.past)
+    }
+}
+
 // Takes back the step in question, or else the last one that was taken.
 pub fn Attempt.undo(edit self) {
-  claim @warning is none
-  claim if old @warning is none and not (old @past).is_empty() {
-    identical(@past + [@sea], old @past)
-  } else {
-    identical(@sea, old @sea) and identical(@past, old @past)
-  }
+  claim @is_undone(old self)
 
   if @warning.take() is none and @past.pop() is some(before) { @sea = before }
 }

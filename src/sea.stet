@@ -93,6 +93,13 @@ spec fn barge_count(things: [Thing]) -> Int {
   things.count(thing => thing is :barge | :laden_barge)
 }
 
+// Whether two seas have as much water as each other, and as many stones and barges.
+pub spec fn Sea.has_same_stock(self, other: Sea) -> Bool {
+  @basins.sum(basin => basin.barrels) == other.basins.sum(basin => basin.barrels)
+    and stone_count(@things) == stone_count(other.things)
+    and barge_count(@things) == barge_count(other.things)
+}
+
 // The water as it was before a step, on the beds as they are after it.
 spec fn before_spilling(before: [Basin], after: [Basin]) -> [Basin] {
   range_list(0, min(before.size, after.size))

@@ -5,6 +5,7 @@ const right = "\x1b[C"
 
 // On the first voyage, the last of these steps would flood Eelwick.
 const into_the_deep = "ddd|"
+const shortest_win = "wdddwddsdsddss"
 
 // The next frame, after some time has passed and then some keys have arrived together.
 fn next_frame(edit session: ui.Session, edit app: App, wait: Duration, typed: Str = "") -> Text {
@@ -123,6 +124,17 @@ test "holding the key down or pressing Enter leaves the warning up" {
 test "a warning can be turned down, and a flood undone" {
   expect screen_after(into_the_deep + each("n", "u", "a", "w", "\x1b", "yu", "yddu"))
     == screen_after("dd")
+}
+
+test "she takes no more steps once a voyage is won or flooded" {
+  ending = each(into_the_deep + "y", shortest_win)
+  expect screen_after(ending + each("w", "a", "s", "d", "h")) == screen_after(ending)
+}
+
+test "the heading counts a voyage only while it stands won" {
+  expect screen_after(shortest_win + each("", "n", "ndp")).contains("Voyages 1/10")
+  expect screen_after(shortest_win + each("u", "r")).contains("Voyages 0/10")
+  expect screen_after(into_the_deep + each("", "y")).contains("Voyages 0/10")
 }
 
 test "r starts again" {
