@@ -1,4 +1,6 @@
 // A Session runs the view with no terminal.
+import extra/tui { Frame }
+import ./chart { Direction }
 import ./pilot
 
 const right = "\x1b[C"
@@ -69,6 +71,67 @@ test "a flood is shown before it's confirmed, just as it will be" {
   expect warned.lines()[4..20] == flooded.lines()[4..20]
 }
 
+test "a warning and a flood name just the villages that are under water" {
+  // Lastholm is the first village on the last voyage's map, and Brine is the second.
+  (route, names, verb) =
+    each(("pwdsdwawdsddddsd", "Brine", "is"), ("pdwdddddsdsd", "Lastholm and Brine", "are"))
+
+  expect screen_after(route).contains("That step would flood {names}, as you can see.")
+  expect screen_after(route + "|y").lines()[20] == "{names} {verb} flooded."
+}
+
+test "a red ! marks the step that would flood, from where she stands now" {
+  expect marks(screen_after("d")).is_empty()
+  expect marks(screen_after("dd")) == [(22, 8)]
+  expect marks(screen_after("dds")) == [(22, 10)]
+  expect marks(screen_after("ddsu")) == [(22, 8)]
+}
+
+// The column and row of each ! on the map.
+fn marks(screen: Text) -> List<(Int, Int)> {
+  var found = List<(Int, Int)>()
+  for row in 4..20 {
+    for column, letter in screen.lines()[row].char_list() {
+      if letter == '!' { found.push((column, row)) }
+    }
+  }
+
+  found
+}
+
+type Voyage = Int where 0 <= it < 10
+type Walk = [Direction; 12]
+
+test "the map, its marks and the gauges always show the step that she has just tried" (
+  voyage: Voyage,
+  walk: Walk,
+) {
+  var app = past_the_guide()
+  _ = play(edit app, "n".repeat(voyage))
+  var before = copy app.attempt().sea, now = copy before
+  for direction in walk {
+    next = now.after_step(direction) catch _ { continue }
+    before = replace(edit now, next)
+
+    var expected = Frame.new((80, 16)), gauges = Frame.new((gauge.columns, 16))
+    board.draw(edit expected, now, 0)
+    gauge.draw(edit gauges, now, before)
+    expected.put_frame(80 - gauge.columns, 0, gauges)
+    is_dry = now.flooded().is_empty()
+    for way in Direction.all {
+      floods = (not now.after_step(way).flooded().is_empty()) catch _ { false }
+      column = now.giant % now.chart.columns + way.east
+      row = now.giant / now.chart.columns + way.south
+      if is_dry and floods { expected.put(column * 5 + 2, row * 2, "!", Style {}) }
+    }
+
+    screen = play(edit app, ["w", "s", "a", "d"][Int(direction)])
+    expect screen.lines()[4..20].join("\n").trim_end() == expected.text().trim_end()
+    expect screen.contains("That step would flood") == not is_dry
+    if not is_dry or now.mills_waiting() == 0 { return }
+  }
+}
+
 test "a y that arrives with the step leaves the warning up, to be seen and answered" {
   // The last three replace a warning that has been seen, or come back to it from another voyage.
   typed = each("dd|dy", "dddyyy", "ddd?|\ry", "ddd|ndy", "ddd|rdddy", "ddd|pny")
@@ -135,6 +198,15 @@ test "the heading counts a voyage only while it stands won" {
   expect screen_after(shortest_win + each("", "n", "ndp")).contains("Voyages 1/10")
   expect screen_after(shortest_win + each("u", "r")).contains("Voyages 0/10")
   expect screen_after(into_the_deep + each("", "y")).contains("Voyages 0/10")
+}
+
+test "only a win in par is called the shortest, and one win doesn't keep her promise" {
+  expect screen_after(shortest_win).contains("No giant could do it in fewer steps.")
+  expect not screen_after(shortest_win).contains("Her promise is kept")
+
+  longer = screen_after("ad" + shortest_win)
+  expect longer.contains("Delivered") and longer.contains("Steps 16 (par 14)")
+  expect not longer.contains("fewer steps")
 }
 
 test "r starts again" {
