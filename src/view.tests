@@ -54,6 +54,19 @@ test "a warning can't be confirmed while the guide hides it" {
 test "arrows and letters both move her" {
   expect screen_after(right).contains("Steps 1 ")
   expect screen_after(right) == screen_after("d")
+
+  (arrow, letter) = each(("\x1b[A", "w"), ("\x1b[B", "s"), ("\x1b[D", "a"))
+  expect screen_after(arrow) == screen_after(letter)
+}
+
+test "u and Backspace each take back one step" {
+  expect screen_after("dd" + each("u", "\x7f")) == screen_after("d")
+}
+
+test "the screen tells the news of the last step, and not an older refusal or hint" {
+  screen = screen_after("n" + each("a", "h") + "dd")
+  expect screen.lines()[20] == "The millstone rumbles aboard."
+  expect screen.contains("Steps 2 (par 16)")
 }
 
 test "a step that's refused says why, and doesn't count" {
@@ -149,6 +162,15 @@ test "y is offered and taken a fifth of a second after the step, even if its key
   expect next_frame(edit session, edit app, 0ms, "dy").contains("Eelwick is flooded.")
 }
 
+test "the time spent on one voyage's warning doesn't count for another's" {
+  var app = past_the_guide(), session = ui.Session.new((80, 24))
+  _ = play(edit app, "pdwdddddsdsd")
+  _ = play(edit app, "p".repeat(9))
+  _ = next_frame(edit session, edit app, 0ms, "ddd")
+  _ = next_frame(edit session, edit app, 199ms, "p")
+  expect next_frame(edit session, edit app, 1ms, "y").contains("That step would flood Lastholm")
+}
+
 test "the time that a warning spends on too small a screen doesn't count" {
   var app = past_the_guide(), session = ui.Session.new((80, 24))
   _ = next_frame(edit session, edit app, 0ms, "ddd")
@@ -181,6 +203,7 @@ test "however the keys are bunched, a flood only follows a frame with its warnin
 }
 
 test "holding the key down or pressing Enter leaves the warning up" {
+  expect screen_after(into_the_deep + "h") == screen_after(into_the_deep)
   expect screen_after(into_the_deep + "ddd\r ") == screen_after(into_the_deep)
 }
 
@@ -192,6 +215,10 @@ test "a warning can be turned down, and a flood undone" {
 test "she takes no more steps once a voyage is won or flooded" {
   ending = each(into_the_deep + "y", shortest_win)
   expect screen_after(ending + each("w", "a", "s", "d", "h")) == screen_after(ending)
+}
+
+test "Enter doesn't lead on from a flood" {
+  expect screen_after(into_the_deep + "y\r").contains("Eelwick is flooded.")
 }
 
 test "the heading counts a voyage only while it stands won" {
@@ -221,6 +248,17 @@ test "a hint gives the next step, or says that no way is left" {
   expect screen_after("wdddwddsdsdddsaah").contains("no dry way")
 }
 
+test "following the hints wins in par" {
+  var app = past_the_guide(), screen = ""
+  for _ in 0..14 {
+    hint = play(edit app, "h")
+    way = Direction.all.find_where(each => hint.contains("Go {each.name}!")) else panic("no hint")
+    screen = play(edit app, ["w", "s", "a", "d"][way])
+  }
+
+  expect screen.contains("Delivered")
+}
+
 test "each voyage keeps its place while another is on the screen" {
   expect screen_after("p").contains("10. The Promise")
   expect screen_after("ddnwp") == screen_after("dd")
@@ -243,6 +281,7 @@ test "the whole game can be played through, and nothing is ever cut off" {
     }
 
     expect screen.contains("Delivered") and screen.contains("fewer steps")
+    expect screen.contains("Her promise is kept") == screen.contains("Voyages 10/10")
     _ = play(edit app, "\r")
   }
 
