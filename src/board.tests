@@ -26,3 +26,17 @@ test "a step that would flood is marked, and so is a flooded village" {
   expect drawn(walked(start, "r"))[0].char_list().find('!') == 12
   expect drawn(walked(start, "rr"))[0].ends_with("▄!!!▄")
 }
+
+test "only the village that's flooded is drawn under water" {
+  wading = walked(sea_of("A 1 3 .G 1 A", [0, 0]), "l")
+  expect drawn(wading)[0].starts_with("▄!!!▄") and drawn(wading)[0].ends_with("▄███▄")
+}
+
+test "a stone looks different when it's sunk, aboard or delivered, without color" {
+  expect drawn(sea_of(".G 1o 1"))[1].contains("≈≈≈≈≈")
+  expect drawn(walked(sea_of("1 .G .o x"), "r"))[1].ends_with("(O)")
+  for (map, hull) in [(".G .o 1B", "▜███▛"), (".G .o sB 1", "stuck")] {
+    laden = drawn(walked(sea_of(map), "r"))
+    expect laden[0].contains("(O)") and laden[1].contains(hull)
+  }
+}

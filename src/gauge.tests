@@ -1,4 +1,4 @@
-import ./chart { Chart }
+import ./chart { Chart, Floor }
 import ./helpers { sea_of, walked }
 import ./voyages
 
@@ -29,6 +29,33 @@ test "a gauge says how far the last step moved the water" {
   wading = walked(start, "r")
   expect drawn(wading, start)[1..] == ["│ │ +6.0 Ash door", "≈≈≈ +6.0 in  up 6.0"]
   expect drawn(start, wading)[2] == "≈≈≈ +0.0 in  down 6.0"
+}
+
+// Whether the gauge lists this label below the surface.
+fn is_under(sea: Sea, label: Str) -> Bool {
+  lines = drawn(sea, sea)
+  notch = lines.find_where(line => line.ends_with(label)) else panic("{label} isn't listed")
+  lines[..notch].any(line => line.starts_with("≈≈≈"))
+}
+
+test "a height goes below the surface at just the level where it starts to matter" {
+  map = ".G 1 1 r _\nA f sB # #"
+  (label, level) = each(("Ash door", 61), ("ridge", 21), ("barge floats", 20), ("ford", -9))
+  expect is_under(sea_of(map, [Floor(level), -60]), label)
+  expect not is_under(sea_of(map, [Floor(level - 1), -60]), label)
+}
+
+test "each of two basins lists the village between them, and its own change of level" {
+  start = sea_of("1 A 1\n1 .G 1", [0, 10])
+  expect drawn(walked(start, "r"), start) == [
+    "Sea 1        240 barrels",
+    "│ │ +6.0 Ash door",
+    "≈≈≈ +0.0 in",
+    "",
+    "Sea 2        260 barrels",
+    "≈≈≈+14.0 in  up 13.0",
+    "│ │ +6.0 Ash door",
+  ]
 }
 
 test "every voyage's gauges fit beside its map" {

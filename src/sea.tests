@@ -11,6 +11,10 @@ test "each step into deeper water raises the level, and climbing out lowers it a
   expect walked(start, "rrrlll") == start
 }
 
+test "a basin starts at its first level, whatever stands in it" {
+  expect sea_of("2G 1o 1B 1", [5]).levels() == [5]
+}
+
 test "standing on a dry ridge displaces nothing" {
   expect walked(sea_of(".G r 1 1"), "r").levels() == [0]
 }
