@@ -214,7 +214,6 @@ fn Chart.find_ridges_and_shores(edit self) {
   claim @has_every_ridge_and_shore() and @has_only_real_ridges_and_shores()
 
   for square in 0..@grounds.size {
-    invariant @has_only_real_ridges_and_shores()
     invariant every done in 0..square {
       every next: Size {
         if @are_neighbors(done, next) { @has_border(done, next) }

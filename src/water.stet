@@ -188,7 +188,6 @@ pub fn settle(edit basins: List<Basin>, ridges: [Ridge]) {
   spec var course = Course { stages: [basins] }
   spec total = basins.sum(basin => basin.barrels)
   while next_spill(basins, ridges) is some(ridge) {
-    invariant basins.sum(basin => basin.barrels) == total
     decreases energy(basins, 100 * foot + total)
     invariant is_course(course, old basins, basins, ridges)
 
@@ -196,10 +195,7 @@ pub fn settle(edit basins: List<Basin>, ridges: [Ridge]) {
     barrels = overflow(basins[ridge.from], ridge.crest, basins[ridge.to])
     basins[ridge.from].barrels -= barrels
     basins[ridge.to].barrels += barrels
-    prove ridge.from != ridge.to
     proof spill_loses_energy(before, basins, ridge.from, ridge.to, barrels, total)
-    prove has_spilled_over(ridge, before, basins)
-    prove is_one_spill(before, basins, ridges)
     spec course = Course { stages: course.stages + [basins] }
   }
 }

@@ -16,11 +16,6 @@ spec fn energy(basins: [Basin], top: Int) -> Int {
   basins.sum(basin => basin_energy(basin.beds, basin.barrels, top))
 }
 
-proof fn room_grows(beds: [Height], low: Int, high: Int) {
-  require low <= high
-  claim room_below(beds, low) <= room_below(beds, high)
-}
-
 proof fn downhill_loses_energy(source: Basin, moved: Int, target: Basin, height: Int, top: Int) {
   require moved > 0 and height >= -100 * foot
   require source.barrels - moved >= room_below(source.beds, height)
@@ -34,8 +29,6 @@ proof fn downhill_loses_energy(source: Basin, moved: Int, target: Basin, height:
 
   if top > -100 * foot {
     downhill_loses_energy(source, moved, target, height, top - 1)
-    if top - 1 <= height { room_grows(source.beds, top - 1, height) }
-    if top - 1 >= height { room_grows(target.beds, height, top - 1) }
   }
 }
 
@@ -58,14 +51,12 @@ proof fn spill_loses_energy(
   claim energy(after, 100 * foot + total) < energy(before, 100 * foot + total)
 
   spec top = 100 * foot + total
-  prove before[from].barrels <= total
   prove every height: Int {
     if before[from].barrels - moved >= room_below(before[from].beds, height)
         and before[to].barrels + moved <= room_below(before[to].beds, height) {
       energy(after, top) < energy(before, top)
     }
   } by {
-    prove height >= -100 * foot
     prove room_below(before[from].beds, height) >= height - 100 * foot
     downhill_loses_energy(before[from], moved, before[to], height, top)
   }
