@@ -63,6 +63,7 @@ pub fn App.has_unseen_warning(self) -> Bool {
 // The view calls this once it has drawn the warning.
 pub fn App.mark_warning_seen(edit self) {
   claim identical(@attempts, old @attempts) and @current == old @current
+  claim @is_warning_seen == (@attempts.get(@current)?.warning is not none)
 
   @is_warning_seen = @attempt().warning is not none
 }
