@@ -9,11 +9,27 @@ const right = "\x1b[C"
 const into_the_deep = "ddd|"
 const shortest_win = "wdddwddsdsddss"
 
+fn render(edit session: ui.Session, edit app: App) -> Frame {
+  session.render((edit provider) => with ui.View = edit provider { show(edit app) })
+}
+
+// Each timer fires as it falls due, as it does while the real game waits for a key.
+fn idle(edit session: ui.Session, edit app: App, wait: Duration) {
+  var left = wait
+  while session.next_timeout() is some(timeout) and timeout < left {
+    session.advance(timeout)
+    left -= timeout
+    _ = render(edit session, edit app)
+  }
+
+  session.advance(left)
+}
+
 // The next frame, after some time has passed and then some keys have arrived together.
 fn next_frame(edit session: ui.Session, edit app: App, wait: Duration, typed: Str = "") -> Text {
-  session.advance(wait)
+  idle(edit session, edit app, wait)
   session.send_keys(typed, uses_alt: false)
-  session.render((edit provider) => with ui.View = edit provider { show(edit app) }).text()
+  render(edit session, edit app).text()
 }
 
 // At a `|` the player stops to look. The clock then starts again, so that the ripples stay put.
@@ -199,6 +215,52 @@ test "however the keys are bunched, a flood only follows a frame with its warnin
     }
 
     if screen.contains("That step would flood") { warned_of.push(app.attempt().shown()) }
+  }
+}
+
+// What a player can do about the warning on the first voyage, and still have one to answer.
+table Move   | typed: Str | is_new_warning: Bool {
+  hold_key   | "d"        | false
+  step_again | "nd"       | true
+  restart    | "rddd"     | true
+  come_back  | "pn"       | true
+  guide      | "?"        | false
+}
+
+table Span | time: Duration {
+  instant  | 0ms
+  short    | 100ms
+  nearly   | 199ms
+  enough   | 200ms
+  long     | 1s
+}
+
+// A move's keys take `work` to handle. Only then is their frame drawn, and it stays up for `look`.
+data Turn { move: Move, work: Span, look: Span }
+
+fn would_y_flood(take session: ui.Session, take app: App) -> Bool {
+  _ = next_frame(edit session, edit app, 0ms, "y")
+  app.attempt().outcome() is :flooded
+}
+
+test "however slow the keys are to handle, y works only after a fifth of a second's look" (
+  turns: [Turn; 6],
+) {
+  var app = past_the_guide(), session = ui.Session.new((80, 24)), looked = 0ms, is_drawn = true
+  _ = next_frame(edit session, edit app, 0ms, "ddd")
+  for turn in turns {
+    screen = next_frame(edit session, edit app, 0ms, turn.move.typed)
+    session.advance(turn.work.time)
+    if is_drawn {
+      looked = if turn.move.is_new_warning { 0ms } else { looked + turn.work.time }
+    }
+
+    is_drawn = screen.contains("That step would flood")
+    idle(edit session, edit app, turn.look.time)
+    if is_drawn { looked += turn.look.time }
+
+    if not is_drawn or looked < 200ms { expect not would_y_flood(session, app) }
+    if is_drawn and turn.look.time >= 200ms { expect would_y_flood(session, app) }
   }
 }
 
