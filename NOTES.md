@@ -25,7 +25,7 @@
 - Grass, mills and villages hold no water, however high it stands.
 - A map's digits are depths below the usual waterline, and don't change with the level.
 - While a warning is up, the key that raised it does nothing, so holding it down is harmless. Any other direction steps back.
-- `y` does nothing until the warning has been drawn and a fifth of a second has passed since the step, so one that's typed ahead floods nothing. The bottom line offers `y` from then on. The wait starts again on coming back from another voyage.
+- `y` does nothing until a fifth of a second after the warning is drawn, so one that's typed ahead floods nothing. The bottom line offers `y` from then on. The wait starts again on coming back from another voyage.
 - On a terminal smaller than 80 by 24 the game takes no keys but quit, so that a warning can't be confirmed unseen.
 - She takes no more steps once a voyage is won or flooded.
 - A voyage counts as won only while it stands finished, so undoing or restarting it takes it off the count.

@@ -1,4 +1,5 @@
 // What the screen shows, and what each key does.
+import bytes { encode_to, try_decode }
 import extra/term_ui as ui
 import extra/tui { Key, Style }
 import ./app { App, Command, Notice }
@@ -65,13 +66,21 @@ fn read_guide_keys(edit app: App) {
   }
 }
 
-fn read_keys(edit app: App) {
-  // Keys that arrive together are all handled before anything is drawn, but a timer only fires
-  // after a frame. Only a pass that draws the warning may run this one.
-  if app.has_unseen_warning() and ui.after("warning {app.current}", time_to_see) {
-    app.mark_warning_seen()
-  }
+// Keys that arrive together are all handled before anything is drawn, and a timer that they start
+// counts from when they were read. But a timer with any delay only fires after a frame. So one
+// finds out that the warning is drawn, and another counts from then.
+//
+// Only a pass that draws the warning may call this. Any other pass starts the wait again.
+fn wait_until_seen(edit app: App) {
+  voyage = "{app.current}"
+  ui.with_state("warning", voyage, false, try_decode<Bool>, encode_to<Bool>, (edit is_drawn) => {
+    if not is_drawn and ui.after("drawn", 1ms) { is_drawn = true }
+    if is_drawn and ui.after("seen", time_to_see) { app.mark_warning_seen() }
+  })
+}
 
+fn read_keys(edit app: App) {
+  if app.has_unseen_warning() { wait_until_seen(edit app) }
   if ui.is_pressed(:char('?')) { app.is_guide_open = true }
 
   // These come first, so that answering a warning with n doesn't turn to the next voyage.
