@@ -1,3 +1,5 @@
+import colors { ColorSupport }
+import extra/tui
 import ./helpers { sea_of, walked }
 
 fn drawn(sea: Sea) -> List<Text> {
@@ -39,4 +41,26 @@ test "a stone looks different when it's sunk, aboard or delivered, without color
     laden = drawn(walked(sea_of(map), "r"))
     expect laden[0].contains("(O)") and laden[1].contains(hull)
   }
+}
+
+// What can be read on a terminal with these colors. Text in its background's color can't be.
+fn legible(frame: Frame, palette: ColorSupport) -> Text {
+  var text = ""
+  for row in frame.runs() {
+    for run in row {
+      var pane = tui.Pane.new(80, 1, 0)
+      _ = pane.push(tui.format_runs([run], palette).bytes)
+      style = pane.row(0).first()?.style else Style {}
+      is_hidden = style.color is not :usual and style.color == style.background
+      text.add(if is_hidden { " ".repeat(run.text.char_count()) } else { run.text })
+    }
+  }
+
+  text
+}
+
+test "a dry ford, a dry sandbank and a crag can be read on a terminal with 16 colors" {
+  sea = sea_of("f s # .G\n1 1 1 1", [-10])
+  (square, label) = each((0, "ford"), (1, "sand"), (2, "/\\"))
+  expect legible(picture(sea, square, 0), :ansi16).contains(label)
 }
