@@ -1,5 +1,7 @@
 import colors { ColorSupport }
 import extra/tui
+import ./chart { Floor }
+import ./gauge
 import ./helpers { sea_of, walked }
 
 fn drawn(sea: Sea) -> List<Text> {
@@ -63,4 +65,21 @@ test "a dry ford, a dry sandbank and a crag can be read on a terminal with 16 co
   sea = sea_of("f s # .G\n1 1 1 1", [-10])
   (square, label) = each((0, "ford"), (1, "sand"), (2, "/\\"))
   expect legible(picture(sea, square, 0), :ansi16).contains(label)
+}
+
+test "nothing on any square or gauge is lost in its background, whatever colors the terminal has" {
+  palette = each(ColorSupport.ansi16, :ansi256, :true_color)
+
+  // The three basins have different tints. These levels leave all but the sea dry, and cover all.
+  (basin, level) = (each(0..3), Floor(each(-70, 70)))
+  for ground in "123456789_fsr.x#A".chars {
+    for piece in ["", "G", "o", "B"] {
+      if ground is '#' | 'A' and piece != "" { continue }
+      sea = sea_of("1 # ".repeat(basin) + "1 {ground}{piece} # .G", List.filled(basin + 1, level))
+      var frames = List.filled_by(8, beat => picture(sea, basin * 2 + 1, beat))
+      frames.push(Frame.new((gauge.columns, 16)))
+      gauge.draw(edit frames[8], sea, sea)
+      for frame in frames { expect legible(frame, palette) == legible(frame, :plain) }
+    }
+  }
 }
