@@ -110,10 +110,10 @@ fn Tile.draw_ground(edit self, sea: Sea, square: Size, beat: Size) {
   scatter = square * square * 7 / 3 + square
   match sea.chart.grounds[square] {
     :crag => {
-      @put(scatter % 3 + 1, 0, "/\\", :rgb(150, 148, 150))
-      @put(scatter % 3, 1, "/  \\", :rgb(110, 108, 112))
+      @put(scatter % 3 + 1, 0, "/\\", :rgb(205, 203, 205))
+      @put(scatter % 3, 1, "/  \\", :rgb(180, 178, 182))
     }
-    :grass => @put(scatter % 4, scatter / 4 % 2, ["\"", ",", "'"][scatter % 3], :rgb(120, 175, 90))
+    :grass => @put(scatter % 4, scatter / 4 % 2, ["\"", ",", "'"][scatter % 3], :rgb(120, 210, 70))
     :mill => {
       @put(1, 0, ">X<", gold)
       @put_solid(0, 1, "mill", :black, gold)
@@ -125,7 +125,8 @@ fn Tile.draw_ground(edit self, sea: Sea, square: Size, beat: Size) {
 }
 
 fn Tile.draw_bed(edit self, bed: Bed, is_wet: Bool, ripple: Size) {
-  ink: Color = if is_wet or bed.kind is :ridge { white } else { :rgb(90, 70, 35) }
+  // In 16 colors, any brown would come out as the same yellow as the sand.
+  ink: Color = if is_wet or bed.kind is :ridge { white } else { :rgb(40, 36, 32) }
   match bed.kind {
     :sea => @put(2, 1, "{feet_down(bed)}", white)
     :hollow => @put(1, 1, ". .", ink)
