@@ -117,6 +117,15 @@ pub fn App.obey(edit self, command: Command) {
     is_obeyed(command, old @is_warning_seen, (old @attempts)[old @current], @attempts[old @current])
   }
 
+  // Only the commands that turn to another voyage do so, and they go round the list one at a time.
+  claim if old @current < @attempts.size {
+    @current == match command {
+      :next_voyage => if old @current == @attempts.size - 1 { 0 } else { old @current + 1 }
+      :previous_voyage => if old @current == 0 { @attempts.size - 1 } else { old @current - 1 }
+      else => old @current
+    }
+  }
+
   if @ignores(command) { return }
 
   @notice = none
