@@ -4,6 +4,8 @@
 - **What follows a confirmed flood?** The spec says that a delivery needs dry doorsteps, so a flood ends the attempt. The player can undo it or start again.
 - **Do barges displace water?** The spec names only the giant and stones, so a barge displaces none, and nor does a stone on its deck.
 - **Why does a ford matter to a giant who can wade?** The spec doesn't say. Here a stone won't roll while it stands in water, so it needs a dry ford or a barge.
+- **Must a warning be seen on a terminal that lags?** The wait for `y` counts from when the game sends the warning. If the terminal shows it late, a `y` that was typed blind still floods the village, though `u` takes that back. The alternative is to wait until the terminal acknowledges the frame.
+- **May one key throw away progress?** The spec doesn't say. `r` restarts a voyage at once, even a won one, and `u` doesn't bring it back. `q`, which is beside `w` and `a`, quits at once, and nothing is saved. The alternative is to ask first, or to let `u` undo a restart.
 
 ## Rules that must always hold
 1. No water is ever made or lost. It's counted in whole barrels.
