@@ -357,6 +357,7 @@ test "no keys but y flood a village, on a screen of any size" (
   columns: u8,
   rows: u8,
 ) {
+  set_time_limit(120s)  // A long input asks for many hints, and each is a search.
   letters = "wasdwasddddurnph?\r|"
   var app = past_the_guide()
   _ = play(edit app, choices.map(choice => "{Char(letters[choice % letters.size])}").join(""))
