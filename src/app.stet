@@ -9,7 +9,7 @@ import ./voyages { Voyage }
 pub type Command = go(Direction) | confirm | undo | restart | hint | next_voyage | previous_voyage
 
 // A hint has the shortest route that's left, if there is one.
-pub type Notice = refused(Refusal) | hint(List<Direction>?)
+pub type Notice = refused(Refusal) | hint(List<Direction>?) | restart_undone
 
 pub type App {
   // One for each voyage, so that looking at another loses nothing.
@@ -84,14 +84,11 @@ spec fn is_obeyed(
     (:confirm, some(warning)) if is_warning_seen => {
       identical(after.sea, warning.sea)
         and identical(after.past, before.past + [before.sea])
+        and identical(after.set_aside, before.set_aside)
         and after.warning is none
     }
     (:undo, _) => after.is_undone(before)
-    (:restart, _) => {
-      identical(after.sea, before.past.first() else before.sea)
-        and after.past.is_empty()
-        and after.warning is none
-    }
+    (:restart, _) => after.is_restarted(before)
     else => identical(after, before)
   }
 }
@@ -138,7 +135,10 @@ pub fn App.obey(edit self, command: Command) {
       attempt.step(direction) catch refusal { @notice = :refused(refusal) }
     }
     :confirm => attempt.confirm()
-    :undo => attempt.undo()
+    :undo => {
+      if attempt.is_just_restarted() { @notice = :restart_undone }
+      attempt.undo()
+    }
     :restart => attempt.restart()
     :hint => if attempt.outcome() is :underway {
       @notice = :hint(pilot.shortest_route(attempt.sea))

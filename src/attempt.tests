@@ -37,3 +37,68 @@ test "a voyage is won when every mill has its stone, but never with a village fl
   attempt.confirm()
   expect attempt.sea.mills_waiting() == 0 and attempt.outcome() is :flooded
 }
+
+test "undo takes back a restart, but not as far as its warning or flood" {
+  var attempt = played(shore(), each("r", "rr"))
+  if each(false, true) { attempt.confirm() }
+  attempt.restart()
+  expect attempt.sea == shore() and attempt.past.is_empty()
+
+  attempt.undo()
+  expect attempt == played(shore(), "r")
+}
+
+test "where the very first step floods, undoing a restart gives the sea from before it" {
+  brink = walked(shore(), "r")
+  var attempt = played(brink, "l")
+  attempt.restart()
+  restarted = copy attempt
+  attempt.step(:right)
+  if each(false, true) {
+    attempt.confirm()
+    attempt.restart()
+    attempt.undo()
+  } else if each(false, true) {
+    attempt.restart()
+  } else {
+    attempt.undo()
+  }
+
+  expect attempt == restarted
+}
+
+type Action = left | right | confirm | undo | restart
+
+// The model keeps one list of all that undo can bring back, each sea with its count of steps.
+test "any play matches a plain model, and can be undone to the start" (actions: List<Action>) {
+  var attempt = Attempt.new(shore()), history = List<(Sea, Int)>(), now = (shore(), 0)
+  for action in actions + List.filled(actions.size, Action.undo) {
+    warning = copy attempt.warning
+    is_dry = now.0.flooded().is_empty()
+    match action {
+      :left | :right => if warning is none and is_dry {
+        direction: Direction = if action is :left { :left } else { :right }
+        next = now.0.after_step(direction) catch _ { continue }
+        attempt.step(direction)
+        if next.flooded().is_empty() { history.push(replace(edit now, (next, now.1 + 1))) }
+      }
+      :confirm => {
+        attempt.confirm()
+        if warning is some(seen) { history.push(replace(edit now, (seen.sea, now.1 + 1))) }
+      }
+      :undo => {
+        attempt.undo()
+        if warning is none and history.pop() is some(before) { now = before }
+      }
+      :restart => {
+        attempt.restart()
+        if now.1 > 0 and is_dry { history.push(now) }
+        now = (shore(), 0)
+      }
+    }
+
+    expect attempt.sea == now.0 and attempt.past.size == now.1
+  }
+
+  expect attempt == Attempt.new(shore())
+}

@@ -19,6 +19,7 @@ const time_to_see = 200ms
 
 const alarm = Style { color: :red, bold: true }
 const cheer = Style { color: :green, bold: true }
+const advice = Style { color: :yellow }
 const quiet = Style { dim: true }
 
 const keys: List<(Key, Command)> = [
@@ -150,14 +151,19 @@ fn message(app: App) {
       ui.label("Nobody wants a millstone now. They want a mop.")
     }
     :won => {
-      ui.label("Delivered, and every doorstep is dry!", style: cheer)
+      // A win can fill all three rows, so a notice shares the first.
+      ui.row(gap: 1, () => {
+        ui.label("Delivered, and every doorstep is dry!", style: cheer)
+        if app.notice is some(notice) { ui.label(notice_text(notice), style: advice) }
+      })
+
       if attempt.past.size <= app.voyage().par { ui.label("No giant could do it in fewer steps.") }
       if app.voyages_won() == app.attempts.size {
         ui.label("Her promise is kept. There's bread on every island, and she can dry her socks.")
       }
     }
     :underway => if app.notice is some(notice) {
-      ui.text(notice_text(notice), style: Style { color: :yellow })
+      ui.text(notice_text(notice), style: advice)
     } else {
       ui.text(news.between(attempt.before_shown(), attempt.sea).join(" "), style: Style {
         color: :cyan,
@@ -169,6 +175,7 @@ fn message(app: App) {
 fn notice_text(notice: Notice) -> Text {
   match notice {
     :refused(refusal) => refusal.message
+    :restart_undone => "The restart is undone."
     :hint(none) => "A gull circles, and finds no dry way from here. Undo, or start again."
     :hint(some(route)) => {
       steps = route.size.with_noun("step", "steps")

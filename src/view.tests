@@ -304,6 +304,47 @@ test "r starts again" {
   expect screen_after(into_the_deep + each("r", "yr")) == screen_after("")
 }
 
+// Whether the heading has this count of steps, and a gauge has this level.
+fn stands_at(screen: Str, steps: Int, level: Str) -> Bool {
+  screen.contains("Steps {steps} ") and screen.contains("≈≈≈ {level} in")
+}
+
+test "u takes back the restart of a voyage that was won" {
+  for (typed, steps, won) in [("", 14, 1), ("r", 0, 0), ("ru", 14, 1), ("ruu", 13, 0)] {
+    screen = screen_after(shortest_win + typed)
+    expect screen.contains("Steps {steps} ") and screen.contains("Voyages {won}/10")
+    expect screen.contains("Delivered") == (won == 1)
+    expect screen.contains("The restart is undone.") == (typed == "ru")
+  }
+}
+
+test "u goes on back through earlier restarts, and holding r down adds none" {
+  var app = past_the_guide()
+  expect stands_at(play(edit app, "wddd"), 4, "+0.6")
+  expect play(edit app, "rrrddr") == screen_after("")
+  for (typed, steps, level) in [("u", 2, "+0.3"), ("uu", 0, "+0.0"), ("u", 4, "+0.6")] {
+    screen = play(edit app, typed)
+    expect stands_at(screen, steps, level)
+    expect screen.contains("The restart is undone.") == (typed == "u")
+  }
+
+  expect play(edit app, "uuuu") == screen_after("") and app == past_the_guide()
+  expect play(edit app, "u") == screen_after("") and app == past_the_guide()
+}
+
+test "undoing a restart brings back neither a warning nor a flood" {
+  expect stands_at(screen_after(into_the_deep + "y"), 3, "+1.1")
+
+  screen = screen_after(into_the_deep + each("y", "") + "ru" + each("", "|y|"))
+  expect stands_at(screen, 2, "+0.3") and screen.lines()[..20] == screen_after("dd").lines()[..20]
+  expect not screen.contains("flood")
+}
+
+test "par is judged by the steps since the restart" {
+  expect screen_after("ddr" + shortest_win) == screen_after(shortest_win)
+  expect not screen_after("ad" + shortest_win + "ru").contains("fewer steps")
+}
+
 test "a hint gives the next step, or says that no way is left" {
   expect screen_after("h").contains("She could finish in 14 steps.")
   expect screen_after("wdddwddsdsddsh").contains("\"Go down!\" She could finish in 1 step.")
@@ -350,6 +391,12 @@ test "the whole game can be played through, and nothing is ever cut off" {
   }
 
   expect screen.contains("Voyages 10/10") and screen.contains("Her promise is kept")
+
+  // This is the most that the message ever has to say.
+  screen = play(edit app, "ru")
+  for words in ["Delivered", "The restart is undone.", "fewer steps", "Her promise is kept"] {
+    expect screen.contains(words) and not screen.contains("…")
+  }
 }
 
 test "no keys but y flood a village, on a screen of any size" (
