@@ -36,13 +36,20 @@ const keys: List<(Key, Command)> = [
   (:backspace, :undo),
   (:char('r'), :restart),
   (:char('h'), :hint),
-  (:char('n'), :next_voyage),
-  (:char('p'), :previous_voyage),
+  (:char('>'), :next_voyage),
+  (:char('.'), :next_voyage),
+  (:char('<'), :previous_voyage),
+  (:char(','), :previous_voyage),
 ]
+
+// A capital letter counts as the small one, since Caps Lock may be on.
+fn is_pressed(key: Key) -> Bool {
+  ui.is_pressed(key) or (key is :char(letter) and ui.is_pressed(:char(letter.upper_ascii())))
+}
 
 // This runs again after every key or timer, so it changes the state only inside a handler.
 pub fn show(edit app: App) {
-  if ui.is_pressed(:char('q')) { ui.quit() }
+  if is_pressed(:char('q')) { ui.quit() }
   ui.with_size((columns, rows) => {
     // The game waits, since a warning that's cut off could be confirmed unseen.
     if columns < min_columns or rows < min_rows {
@@ -63,7 +70,7 @@ pub fn show(edit app: App) {
 
 fn read_guide_keys(edit app: App) {
   for key in [Key.enter, :escape, :char(' '), :char('?')] {
-    if ui.is_pressed(key) { app.is_guide_open = false }
+    if is_pressed(key) { app.is_guide_open = false }
   }
 }
 
@@ -82,16 +89,14 @@ fn wait_until_seen(edit app: App) {
 
 fn read_keys(edit app: App) {
   if app.has_unseen_warning() { wait_until_seen(edit app) }
-  if ui.is_pressed(:char('?')) { app.is_guide_open = true }
-
-  // These come first, so that answering a warning with n doesn't turn to the next voyage.
-  if app.attempt().warning is not none and (ui.is_pressed(:char('n')) or ui.is_pressed(:escape)) {
+  if is_pressed(:char('?')) { app.is_guide_open = true }
+  if app.attempt().warning is not none and (is_pressed(:char('n')) or is_pressed(:escape)) {
     app.obey(:undo)
   }
 
-  if app.attempt().outcome() is :won and ui.is_pressed(:enter) { app.obey(:next_voyage) }
+  if app.attempt().outcome() is :won and is_pressed(:enter) { app.obey(:next_voyage) }
   for (key, command) in keys {
-    if ui.is_pressed(key) { app.obey(command) }
+    if is_pressed(key) { app.obey(command) }
   }
 }
 
@@ -185,11 +190,11 @@ fn notice_text(notice: Notice) -> Text {
 }
 
 fn key_help(app: App) -> Str {
-  if app.has_unseen_warning() { return "             n step back   q quit" }
-  if app.attempt().warning is not none { return "y flood it   n step back   q quit" }
+  if app.has_unseen_warning() { return "             n step back   < > voyage   q quit" }
+  if app.attempt().warning is not none { return "y flood it   n step back   < > voyage   q quit" }
   match app.attempt().outcome() {
-    :underway => "arrows wade   u undo   r restart   h hint   n/p voyage   ? guide   q quit"
-    :won => "Enter next voyage   u undo   r restart   q quit"
-    :flooded => "u undo   r restart   q quit"
+    :underway => "arrows wade   u undo   r restart   h hint   < > voyage   ? guide   q quit"
+    :won => "Enter next voyage   u undo   r restart   < > voyage   q quit"
+    :flooded => "u undo   r restart   < > voyage   q quit"
   }
 }

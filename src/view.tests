@@ -80,7 +80,7 @@ test "u and Backspace each take back one step" {
 }
 
 test "the screen tells the news of the last step, and not an older refusal or hint" {
-  screen = screen_after("n" + each("a", "h") + "dd")
+  screen = screen_after(">" + each("a", "h") + "dd")
   expect screen.lines()[20] == "The millstone rumbles aboard."
   expect screen.contains("Steps 2 (par 16)")
 }
@@ -103,7 +103,7 @@ test "a flood is shown before it's confirmed, just as it will be" {
 test "a warning and a flood name just the villages that are under water" {
   // Lastholm is the first village on the last voyage's map, and Brine is the second.
   (route, names, verb) =
-    each(("pwdsdwawdsddddsd", "Brine", "is"), ("pdwdddddsdsd", "Lastholm and Brine", "are"))
+    each(("<wdsdwawdsddddsd", "Brine", "is"), ("<dwdddddsdsd", "Lastholm and Brine", "are"))
 
   expect screen_after(route).contains("That step would flood {names}, as you can see.")
   expect screen_after(route + "|y").lines()[20] == "{names} {verb} flooded."
@@ -136,7 +136,7 @@ test "the map, its marks and the gauges always show the step that she has just t
   walk: Walk,
 ) {
   var app = past_the_guide()
-  _ = play(edit app, "n".repeat(voyage))
+  _ = play(edit app, ">".repeat(voyage))
   var before = copy app.attempt().sea, now = copy before
   for direction in walk {
     next = now.after_step(direction) catch _ { continue }
@@ -163,7 +163,7 @@ test "the map, its marks and the gauges always show the step that she has just t
 
 test "a y that arrives with the step leaves the warning up, to be seen and answered" {
   // The last three replace a warning that has been seen, or come back to it from another voyage.
-  typed = each("dd|dy", "dddyyy", "ddd?|\ry", "ddd|ndy", "ddd|rdddy", "ddd|pny")
+  typed = each("dd|dy", "dddyyy", "ddd?|\ry", "ddd|ndy", "ddd|rdddy", "ddd|<>y")
   expect screen_after(typed).contains("That step would flood Eelwick")
   expect screen_after(typed + "|y").contains("Eelwick is flooded.")
 }
@@ -182,10 +182,10 @@ test "y is offered and taken a fifth of a second after the warning, even if its 
 
 test "the time spent on one voyage's warning doesn't count for another's" {
   var app = past_the_guide(), session = ui.Session.new((80, 24))
-  _ = play(edit app, "pdwdddddsdsd")
-  _ = play(edit app, "p".repeat(9))
+  _ = play(edit app, "<dwdddddsdsd")
+  _ = play(edit app, "<".repeat(9))
   _ = next_frame(edit session, edit app, 0ms, "ddd")
-  _ = next_frame(edit session, edit app, 199ms, "p")
+  _ = next_frame(edit session, edit app, 199ms, "<")
   expect next_frame(edit session, edit app, 199ms, "y").contains("That step would flood Lastholm")
 }
 
@@ -199,7 +199,18 @@ test "the time that a warning spends on too small a screen doesn't count" {
   expect next_frame(edit session, edit app, 1s, "y").contains("That step would flood")
 }
 
-type Typed = d | a | y | n | u | r | p | guide
+table Typed | key: Str {
+  right     | "d"
+  left      | "a"
+  yes       | "y"
+  no        | "n"
+  undo      | "u"
+  restart   | "r"
+  next      | ">"
+  previous  | "<"
+  guide     | "?"
+}
+
 data Burst { keys: List<Typed> where it.size <= 4, is_after_pause: Bool, is_screen_small: Bool }
 type Bursts = List<Burst> where it.size <= 12
 
@@ -210,7 +221,7 @@ test "however the keys are bunched, a flood only follows a frame with its warnin
   _ = next_frame(edit session, edit app, 0ms, "dd")
   for burst in bursts {
     session.resize((80, if burst.is_screen_small { 23 } else { 24 }))
-    typed = burst.keys.map(key => if key is :guide { "?" } else { key.name }).join("")
+    typed = burst.keys.map(pressed => pressed.key).join("")
     screen = next_frame(edit session, edit app, if burst.is_after_pause { 1s } else { 0ms }, typed)
     for attempt in app.attempts {
       expect attempt.outcome() is not :flooded or warned_of.has(attempt.sea)
@@ -225,7 +236,7 @@ table Move   | typed: Str | is_new_warning: Bool {
   hold_key   | "d"        | false
   step_again | "nd"       | true
   restart    | "rddd"     | true
-  come_back  | "pn"       | true
+  come_back  | "<>"       | true
   guide      | "?"        | false
 }
 
@@ -286,7 +297,7 @@ test "Enter doesn't lead on from a flood" {
 }
 
 test "the heading counts a voyage only while it stands won" {
-  expect screen_after(shortest_win + each("", "n", "ndp")).contains("Voyages 1/10")
+  expect screen_after(shortest_win + each("", ">", ">d<")).contains("Voyages 1/10")
   expect screen_after(shortest_win + each("u", "r")).contains("Voyages 0/10")
   expect screen_after(into_the_deep + each("", "y")).contains("Voyages 0/10")
 }
@@ -365,8 +376,32 @@ test "following the hints wins in par" {
 }
 
 test "each voyage keeps its place while another is on the screen" {
-  expect screen_after("p").contains("10. The Promise")
-  expect screen_after("ddnwp") == screen_after("dd")
+  expect screen_after("<").contains("10. The Promise")
+  expect screen_after("dd>w<") == screen_after("dd")
+}
+
+test "n only means no, and p does nothing" {
+  expect screen_after("ddd" + each("", "|") + "nn" + each("", "p")) == screen_after("dd")
+  expect screen_after("dddnn<").contains("10. The Promise")
+  expect screen_after("dddnn<.") == screen_after("dd")
+
+  before = each("", "h", shortest_win, into_the_deep + "y")
+  expect screen_after(before + each("n", "p")) == screen_after(before)
+}
+
+test "the keys for the next and the previous voyage always work, and the bottom line gives them" {
+  before = each("", "ddd", into_the_deep, into_the_deep + "y", shortest_win)
+  expect screen_after(before).lines()[23].contains("< > voyage")
+
+  (key, title) = each((">", "2. The Ferry"), (".", "2. The Ferry"), ("<", "10. "), (",", "10. "))
+  expect screen_after(before + key).starts_with(title)
+}
+
+test "capital letters do what small ones do" {
+  expect stands_at(screen_after("WDDDU"), 3, "+0.3")
+
+  typed = each("w", "a", "s", "d", "du", "dr", "h", "ddd|n", "ddd|y", "ddd|d", "dddy")
+  expect screen_after(typed.upper_ascii()) == screen_after(typed)
 }
 
 test "a screen that's too small says so, and takes no steps" {
@@ -405,7 +440,7 @@ test "no keys but y flood a village, on a screen of any size" (
   rows: u8,
 ) {
   set_time_limit(120s)  // A long input asks for many hints, and each is a search.
-  letters = "wasdwasddddurnph?\r|"
+  letters = "wasdwasddddurn><h?\r|"
   var app = past_the_guide()
   _ = play(edit app, choices.map(choice => "{Char(letters[choice % letters.size])}").join(""))
   expect app.attempts.all(attempt => attempt.outcome() is not :flooded)

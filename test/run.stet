@@ -42,7 +42,7 @@ fn main() {
   wait_for(terminal, edit screen, "Delivered")
 
   // The search for a hint holds up the warning, and this y is typed in the meantime.
-  terminal.add("rddphnd".bytes)
+  terminal.add("rdd<h>d".bytes)
   _ = tasks.sleep(50ms)
   terminal.add("y".bytes)
   wait_for(terminal, edit screen, "y flood it")
@@ -50,7 +50,7 @@ fn main() {
   wait_for(terminal, edit screen, "Steps 2 (par 14)")
 
   // The last voyage has the most positions, so its hint is the slowest.
-  terminal.add("ph".bytes)
+  terminal.add("<h".bytes)
   wait_for(terminal, edit screen, "She could finish in 42 steps")
   terminal.add("q".bytes)
 
