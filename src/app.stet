@@ -19,6 +19,8 @@ pub type App {
   pub readonly notice: Notice? = none,
   // Whether the current voyage's warning has been on the screen. Until then it can't be confirmed.
   pub readonly is_warning_seen: Bool = false,
+  // Whether the question about quitting is up, in place of the game.
+  pub readonly is_asking_to_quit: Bool = false,
   pub is_guide_open: Bool = true,
 }
   // A village is only ever flooded by a warning that has been seen, and just as it showed.
@@ -40,6 +42,9 @@ pub type App {
       old @is_warning_seen and @current == old @current and identical(@attempts, old @attempts)
     }
   }
+
+  // So nothing floods while the question is up, and afterward the warning has to be seen again.
+  claim if @is_asking_to_quit { not @is_warning_seen }
 
 pub fn App.new() -> App {
   App { attempts: voyages.all.map(voyage => Attempt.new(Sea.new(Chart.new(voyage.plan)))) }
@@ -63,9 +68,29 @@ pub fn App.has_unseen_warning(self) -> Bool {
 // The view calls this once it has drawn the warning.
 pub fn App.mark_warning_seen(edit self) {
   claim identical(@attempts, old @attempts) and @current == old @current
-  claim @is_warning_seen == (@attempts.get(@current)?.warning is not none)
+  claim @is_warning_seen
+    == (@attempts.get(@current)?.warning is not none and not @is_asking_to_quit)
 
-  @is_warning_seen = @attempt().warning is not none
+  @is_warning_seen = @attempt().warning is not none and not @is_asking_to_quit
+}
+
+// Returns true if there's nothing to lose by quitting at once. Otherwise it puts up the question.
+pub fn App.try_to_quit(edit self) -> Bool {
+  claim result == every attempt in @attempts { not attempt.can_undo() }
+  claim if not result {
+    identical(self, App { ..old self, is_asking_to_quit: true, is_warning_seen: false })
+  }
+
+  if not @attempts.any(attempt => attempt.can_undo()) { return true }
+  @is_warning_seen = false
+  @is_asking_to_quit = true
+  false
+}
+
+pub fn App.keep_playing(edit self) {
+  claim identical(self, App { ..old self, is_asking_to_quit: false })
+
+  @is_asking_to_quit = false
 }
 
 // What each command has to do to the attempt on the screen.

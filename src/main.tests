@@ -38,14 +38,25 @@ test "a y in the same write as the step floods nothing, but one that answers the
   for (time, typed) in [(1s, "\r"), (2s, "d"), (3s, "d"), (4s, "dy")] { Stdin.after(time, typed) }
   answers = each(false, true)
   if answers { Stdin.after(5s, "y") }
-  Stdin.after(6s, "q")
+  Stdin.after(6s, "qy")
   expect main() == 0 and has_drawn("That step would flood Eelwick")
   expect has_drawn("Eelwick is flooded") == answers
 }
 
-test "Ctrl-C isn't a success" {
+test "q asks first when there's something to lose, and y then quits" {
   run_as_written()
-  Stdin.after(1s, "\x03")
+  for (time, typed) in [(1s, "\rdr>"), (2s, "q"), (3s, "q"), (4s, "d"), (5s, "q"), (6s, "y")] {
+    Stdin.after(time, typed)
+  }
+
+  started = Clock.monotonic()
+  expect main() == 0 and Terminal.mode is :normal and Clock.monotonic() - started >= 6s
+  expect has_drawn("Your progress will be lost")
+}
+
+test "Ctrl-C quits at once, even at the question, and isn't a success" {
+  run_as_written()
+  Stdin.after(1s, each("", "\rd", "\rdq") + "\x03")
   expect main() == 130
 }
 

@@ -49,8 +49,10 @@ fn is_pressed(key: Key) -> Bool {
 
 // This runs again after every key or timer, so it changes the state only inside a handler.
 pub fn show(edit app: App) {
-  if is_pressed(:char('q')) { ui.quit() }
+  read_quit_keys(edit app)
   ui.with_size((columns, rows) => {
+    if app.is_asking_to_quit { return quit_question() }
+
     // The game waits, since a warning that's cut off could be confirmed unseen.
     if columns < min_columns or rows < min_rows {
       return ui.text("The giant needs more room: {min_columns} columns and {min_rows} rows.")
@@ -66,6 +68,33 @@ pub fn show(edit app: App) {
       ui.spacer()
     })
   })
+}
+
+fn read_quit_keys(edit app: App) {
+  if not app.is_asking_to_quit {
+    if is_pressed(:char('q')) and app.try_to_quit() { ui.quit() }
+    return
+  }
+
+  ui.intercept_keys(event => {
+    match event {
+      :key(:char('c'), :ctrl) => return false  // This goes on to end the program.
+      :key(:char('y' | 'Y'), :plain) => ui.quit()
+      :key(:char('q' | 'Q'), :plain) => {}
+      :key(_, _) => app.keep_playing()
+      else => return false
+    }
+
+    true
+  })
+}
+
+// This wraps, since it's also asked on a screen that's too small for the game.
+fn quit_question() {
+  ui.spacer()
+  ui.text("Your progress will be lost. Quit?", style: alarm, align: :center)
+  ui.text("y quits. Another key returns to the game.", align: :center)
+  ui.spacer()
 }
 
 fn read_guide_keys(edit app: App) {

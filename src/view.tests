@@ -209,6 +209,7 @@ table Typed | key: Str {
   next      | ">"
   previous  | "<"
   guide     | "?"
+  quit      | "q"
 }
 
 data Burst { keys: List<Typed> where it.size <= 4, is_after_pause: Bool, is_screen_small: Bool }
@@ -227,6 +228,7 @@ test "however the keys are bunched, a flood only follows a frame with its warnin
       expect attempt.outcome() is not :flooded or warned_of.has(attempt.sea)
     }
 
+    if session.has_quit() { return }
     if screen.contains("That step would flood") { warned_of.push(app.attempt().shown()) }
   }
 }
@@ -238,6 +240,7 @@ table Move   | typed: Str | is_new_warning: Bool {
   restart    | "rddd"     | true
   come_back  | "<>"       | true
   guide      | "?"        | false
+  stay       | "qn"       | true
 }
 
 table Span | time: Duration {
@@ -404,6 +407,62 @@ test "capital letters do what small ones do" {
   expect screen_after(typed.upper_ascii()) == screen_after(typed)
 }
 
+const question = "Your progress will be lost. Quit?"
+
+fn quits(edit app: App, typed: Str, size: (Int, Int) = (80, 24)) -> Bool {
+  var session = ui.Session.new(size)
+  _ = next_frame(edit session, edit app, 0ms)
+  _ = next_frame(edit session, edit app, 0ms, typed)
+  session.has_quit()
+}
+
+test "q quits at once if there's nothing to undo" {
+  var app = App.new()
+  _ = play(edit app, each("", "\r", "\rdu", "\rdruu", "\rrr", "\rh>a"))
+  expect quits(edit app, each("q", "Q"), each((80, 24), (40, 10)))
+}
+
+test "q asks if any voyage has something to undo, even on the guide or too small a screen" {
+  var app = past_the_guide()
+  _ = play(edit app, each("d", "dr>", "d?", shortest_win, into_the_deep, into_the_deep + "y"))
+  attempts = copy app.attempts
+  size = each((80, 24), (40, 10))
+  expect not quits(edit app, each("q", "qq", "QQQ"), size)
+  expect play(edit app, "", size).contains(question)
+  expect quits(edit app, each("y", "Y", "yy"), size) and app.attempts == attempts
+}
+
+test "any other key returns from the question, and does nothing else" {
+  before = each("dr>", "dh", "d?", shortest_win)
+  key = each("d", "n", "u", "r", "h", ">", "?", "é", "\r", "\t", "\x1b", "\x7f", "\x19", right)
+  expect screen_after(before + "qq" + key) == screen_after(before)
+}
+
+test "a key that arrives with the answer counts as usual" {
+  expect screen_after("dqnd") == screen_after("dd")
+}
+
+test "the question can be read on a tiny screen, and turned down there" {
+  var app = past_the_guide()
+  _ = play(edit app, "d")
+  screen = play(edit app, "q", (20, 5))
+  expect screen.words().list().join(" ").starts_with("{question} y quits.")
+  expect play(edit app, "d", (20, 5)).contains("room") and play(edit app, "") == screen_after("d")
+}
+
+test "a warning is still up after the question, and the wait for y starts again" {
+  var app = past_the_guide(), session = ui.Session.new((80, 24))
+  _ = next_frame(edit session, edit app, 0ms, "ddd")
+  expect next_frame(edit session, edit app, 1s).contains("y flood it")
+  expect next_frame(edit session, edit app, 0ms, "q").contains(question)
+
+  screen = next_frame(edit session, edit app, each(0ms, 1s), each("ny", "ay", "\x1by"))
+  expect screen.contains("That step would flood") and screen.contains("Steps 2 ")
+  expect not next_frame(edit session, edit app, 199ms, "y").contains("y flood it")
+  expect next_frame(edit session, edit app, 2ms, "y").contains("Eelwick is flooded.")
+  expect not session.has_quit()
+}
+
 test "a screen that's too small says so, and takes no steps" {
   var app = past_the_guide()
   expect play(edit app, into_the_deep + "y", each((79, 24), (80, 23))).contains("more room")
@@ -440,7 +499,7 @@ test "no keys but y flood a village, on a screen of any size" (
   rows: u8,
 ) {
   set_time_limit(120s)  // A long input asks for many hints, and each is a search.
-  letters = "wasdwasddddurn><h?\r|"
+  letters = "wasdwasddddurn><h?q\r|"
   var app = past_the_guide()
   _ = play(edit app, choices.map(choice => "{Char(letters[choice % letters.size])}").join(""))
   expect app.attempts.all(attempt => attempt.outcome() is not :flooded)

@@ -49,10 +49,20 @@ fn main() {
   terminal.add("n".bytes)
   wait_for(terminal, edit screen, "Steps 2 (par 14)")
 
+  // The n answers the question about quitting, and the y comes too soon for the warning.
+  terminal.add("d".bytes)
+  wait_for(terminal, edit screen, "y flood it")
+  terminal.add("q".bytes)
+  wait_for(terminal, edit screen, "Your progress will be lost")
+  terminal.add("ny".bytes)
+  wait_for(terminal, edit screen, "y flood it")
+  terminal.add("ru".bytes)
+  wait_for(terminal, edit screen, "The restart is undone")
+
   // The last voyage has the most positions, so its hint is the slowest.
   terminal.add("<h".bytes)
   wait_for(terminal, edit screen, "She could finish in 42 steps")
-  terminal.add("q".bytes)
+  terminal.add("qy".bytes)
 
   // Read to the end, since it can't end while the terminal's buffer is full.
   while tasks.limit_waits(10s, () => terminal.next()) is not none {}
