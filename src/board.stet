@@ -168,7 +168,9 @@ fn Tile.draw_giant(edit self, sea: Sea, square: Size) {
 fn Tile.draw_stone(edit self, is_wet: Bool) {
   granite: Color = :rgb(215, 212, 205)
   @put(0, 0, "▄█▀█▄", granite)
-  if is_wet { @put(0, 1, "≈≈≈≈≈", foam) } else { @put(0, 1, "▀█▄█▀", granite) }
+
+  // It stops half a row short, so that it doesn't join up with a stone below.
+  if is_wet { @put(0, 1, "≈≈≈≈≈", foam) } else { @put(1, 1, "▀▀▀", granite) }
 }
 
 fn Tile.draw_working_mill(edit self, beat: Size) {

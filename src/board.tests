@@ -16,7 +16,13 @@ test "heights are shown in inches" {
 }
 
 test "the board shows depths and pieces" {
-  expect drawn(sea_of(".G .o 2B 3 sB x"))[1] == " ▟█▙ ▀█▄█▀▜███▛  3  stuckmill▌"
+  expect drawn(sea_of(".G .o 2B 3 sB x"))[1] == " ▟█▙  ▀▀▀ ▜███▛  3  stuckmill▌"
+}
+
+test "two millstones, one above the other, have a gap between them" {
+  expect drawn(sea_of(".o 1\n.o .G"))
+      .map(line => line.char_list()[..5].map(each => "{each}").join(""))
+    == ["▄█▀█▄", " ▀▀▀ ", "▄█▀█▄", " ▀▀▀ "]
 }
 
 test "a covered ford looks different from a dry one, without color" {
