@@ -76,7 +76,13 @@ pub fn draw(edit frame: Frame, sea: Sea, before: Sea) {
       row += 1
     }
 
-    frame.put(0, row, surface(basin.level(), before.basins[index].level()).pad_end(columns), water)
+    line = surface(basin.level(), before.basins[index].level())
+    frame.put(
+      0,
+      row,
+      line.pad_end(columns),
+      if basin.barrels > 0 { water } else { Style { bold: true } },
+    )
     row += 1
     for notch in all.filter(each => each.is_reached) {
       draw_notch(edit frame, row, notch, water)

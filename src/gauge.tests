@@ -66,3 +66,14 @@ test "every voyage's gauges fit beside its map" {
   expect start.chart.columns * board.square_columns < 80 - columns
   expect start.chart.rows() * board.square_rows <= 16
 }
+
+test "a dry basin's gauge has none of the water's color, until water spills into it" {
+  start = Sea.new(Chart.new(voyages.all[3].plan))
+  (sea, is_dry) = each((start, true), (walked(start, "drrrrrrr"), false))
+  var frame = Frame.new((columns, 16))
+  draw(edit frame, sea, sea)
+  top = drawn(sea, sea).find_where(line => line.starts_with("Salt Pan")) else panic("it has no pan")
+  runs = frame.runs()[top..].flat_map(row => row)
+  expect runs.any(run => run.text.trim() == "dry") == is_dry
+  expect runs.all(run => run.style.background is :usual and run.style.color is :usual) == is_dry
+}
