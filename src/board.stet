@@ -1,5 +1,6 @@
 // Draws a sea from above. Every square is told apart by its characters as well as by its colors.
-import extra/tui { Color, Frame, Style }
+import colors { ColorSupport }
+import extra/tui { Color, Frame, Run, Style }
 import ./chart { Bed, Direction }
 import ./sea { Sea }
 import ./water { foot }
@@ -18,6 +19,18 @@ pub fn water_color(basin: Size, feet: Int) -> Color {
   (red, green, blue) = [(50, 130, 205), (30, 150, 165), (100, 115, 210)][basin % 3]
   light = 12 - feet
   :rgb(u8(red * light / 12), u8(green * light / 12), u8(blue * (light + 4) / 16))
+}
+
+// Whether this background is too bright for white text. With only 16 colors, the paler water comes
+// out as cyan, and a ridge as yellow.
+pub fn needs_dark_ink(background: Color, palette: ColorSupport) -> Bool {
+  palette is :ansi16
+    and [Color.cyan, :yellow].any(bright => in_16_colors(background) == in_16_colors(bright))
+}
+
+// What a terminal with 16 colors is sent for this background.
+fn in_16_colors(background: Color) -> Text {
+  tui.format_runs([Run { text: " ", style: Style { background } }], :ansi16)
 }
 
 // A height as a signed number of inches.
@@ -44,9 +57,9 @@ fn Tile.put_solid(edit self, column: Int, row: Int, text: Str, color: Color, bac
 }
 
 // `beat` counts up as time passes, and moves the ripples and the sails.
-pub fn draw(edit frame: Frame, sea: Sea, beat: Size) {
+pub fn draw(edit frame: Frame, sea: Sea, beat: Size, palette: ColorSupport) {
   for square in 0..sea.chart.grounds.size {
-    put_square(edit frame, sea, square, picture(sea, square, beat))
+    put_square(edit frame, sea, square, picture(sea, square, beat, palette))
   }
 }
 
@@ -70,13 +83,13 @@ pub fn mark_dangers(edit frame: Frame, sea: Sea) {
   }
 }
 
-pub fn picture(sea: Sea, square: Size, beat: Size) -> Frame {
+pub fn picture(sea: Sea, square: Size, beat: Size, palette: ColorSupport) -> Frame {
   var tile = Tile(background(sea, square))
   if square == sea.giant {
     tile.draw_giant(sea, square)
   } else {
     match sea.things[square] {
-      :nothing => tile.draw_ground(sea, square, beat)
+      :nothing => tile.draw_ground(sea, square, beat, palette)
       :stone if sea.chart.grounds[square] is :mill => tile.draw_working_mill(beat)
       :stone => tile.draw_stone(sea.is_wet(square))
       :barge => tile.draw_barge(false, sea.floats_barge(square))
@@ -105,7 +118,7 @@ fn background(sea: Sea, square: Size) -> Color {
   }
 }
 
-fn Tile.draw_ground(edit self, sea: Sea, square: Size, beat: Size) {
+fn Tile.draw_ground(edit self, sea: Sea, square: Size, beat: Size, palette: ColorSupport) {
   // This scatters the tufts, peaks and ripples.
   scatter = square * square * 7 / 3 + square
   match sea.chart.grounds[square] {
@@ -120,15 +133,21 @@ fn Tile.draw_ground(edit self, sea: Sea, square: Size, beat: Size) {
       @put(4, 1, "▌", gold)
     }
     :village(village) => @draw_village(sea.chart.villages[village].name, sea.flooded().has(village))
-    :bed(bed) => @draw_bed(bed, sea.is_wet(square), scatter + beat)
+    :bed(bed) => @draw_bed(bed, sea.is_wet(square), scatter + beat, palette)
   }
 }
 
-fn Tile.draw_bed(edit self, bed: Bed, is_wet: Bool, ripple: Size) {
+fn Tile.draw_bed(edit self, bed: Bed, is_wet: Bool, ripple: Size, palette: ColorSupport) {
   // In 16 colors, any brown would come out as the same yellow as the sand.
-  ink: Color = if is_wet or bed.kind is :ridge { white } else { :rgb(40, 36, 32) }
+  is_sand = not is_wet and bed.kind is not :ridge
+  ink: Color = if is_sand or needs_dark_ink(@background, palette) {
+    :rgb(40, 36, 32)
+  } else {
+    white
+  }
+
   match bed.kind {
-    :sea => @put(2, 1, "{feet_down(bed)}", white)
+    :sea => @put(2, 1, "{feet_down(bed)}", ink)
     :hollow => @put(1, 1, ". .", ink)
     :ford => @put(0, 1, "ford", ink)
     :sandbank => @put(0, 1, "sand", ink)

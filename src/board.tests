@@ -1,12 +1,10 @@
-import colors { ColorSupport }
-import extra/tui
 import ./chart { Floor }
 import ./gauge
 import ./helpers { sea_of, walked }
 
 fn drawn(sea: Sea) -> List<Text> {
   var frame = Frame.new((sea.chart.columns * square_columns, sea.chart.rows() * square_rows))
-  draw(edit frame, sea, 0)
+  draw(edit frame, sea, 0, :true_color)
   mark_dangers(edit frame, sea)
   frame.text().lines().map(line => "{line.trim_end()}")
 }
@@ -51,14 +49,18 @@ test "a stone looks different when it's sunk, aboard or delivered, without color
   }
 }
 
+fn style_shown(run: Run, palette: ColorSupport) -> Style {
+  var pane = tui.Pane.new(80, 1, 0)
+  _ = pane.push(tui.format_runs([run], palette).bytes)
+  pane.row(0).first()?.style else Style {}
+}
+
 // What can be read on a terminal with these colors. Text in its background's color can't be.
 fn legible(frame: Frame, palette: ColorSupport) -> Text {
   var text = ""
   for row in frame.runs() {
     for run in row {
-      var pane = tui.Pane.new(80, 1, 0)
-      _ = pane.push(tui.format_runs([run], palette).bytes)
-      style = pane.row(0).first()?.style else Style {}
+      style = style_shown(run, palette)
       is_hidden = style.color is not :usual and style.color == style.background
       text.add(if is_hidden { " ".repeat(run.text.char_count()) } else { run.text })
     }
@@ -70,7 +72,7 @@ fn legible(frame: Frame, palette: ColorSupport) -> Text {
 test "a dry ford, a dry sandbank and a crag can be read on a terminal with 16 colors" {
   sea = sea_of("f s # .G\n1 1 1 1", [-10])
   (square, label) = each((0, "ford"), (1, "sand"), (2, "/\\"))
-  expect legible(picture(sea, square, 0), :ansi16).contains(label)
+  expect legible(picture(sea, square, 0, :ansi16), :ansi16).contains(label)
 }
 
 test "nothing on any square or gauge is lost in its background, whatever colors the terminal has" {
@@ -82,10 +84,47 @@ test "nothing on any square or gauge is lost in its background, whatever colors 
     for piece in ["", "G", "o", "B"] {
       if ground is '#' | 'A' and piece != "" { continue }
       sea = sea_of("1 # ".repeat(basin) + "1 {ground}{piece} # .G", List.filled(basin + 1, level))
-      var frames = List.filled_by(8, beat => picture(sea, basin * 2 + 1, beat))
+      var frames = List.filled_by(8, beat => picture(sea, basin * 2 + 1, beat, palette))
       frames.push(Frame.new((gauge.columns, 16)))
-      gauge.draw(edit frames[8], sea, sea)
+      gauge.draw(edit frames[8], sea, sea, palette)
       for frame in frames { expect legible(frame, palette) == legible(frame, :plain) }
+    }
+  }
+}
+
+// How much light xterm gives each of the 16 colors that a label is drawn in or on, from 0 to 1.
+table luminance(color: Color) -> F64 {
+  :black                    => 0.0
+  :blue                     => 0.06
+  :magenta or :numbered(12) => 0.17
+  :cyan                     => 0.48
+  :yellow                   => 0.57
+  :numbered(15)             => 1.0
+  else                      => panic("{color} isn't listed")
+}
+
+// Whether it has the contrast that WCAG asks of text.
+fn is_clear_in_16_colors(run: Run) -> Bool {
+  style = style_shown(run, :ansi16)
+  (ink, paper) = (luminance(style.color) + 0.05, luminance(style.background) + 0.05)
+  max(ink, paper) / min(ink, paper) >= 4.5
+}
+
+test "in 16 colors, every depth, label, height and level has a clear contrast" {
+  (basin, level) = (each(0..3), Floor(each(-70, 70)))
+  for ground in "123456789fsr".chars {
+    for piece in ["", "G"] {
+      if piece == "G" and not ground.is_digit() { continue }  // She only shows the sea's depth.
+      sea = sea_of("1 # ".repeat(basin) + "1 {ground}{piece} # .G", List.filled(basin + 1, level))
+      labels = picture(sea, basin * 2 + 1, 0, :ansi16).runs()[1].filter(run => {
+        run.text.bytes.any(byte => byte.is_digit() or byte.is_letter())
+      })
+
+      var gauges = Frame.new((gauge.columns, 16))
+      gauge.draw(edit gauges, sea, sea, :ansi16)
+      levels = gauges.runs().flat_map(row => row.filter(run => run.text.starts_with("≈≈≈")))
+      expect labels.size == 1 and levels.size == basin + 1
+      for run in labels + levels { expect is_clear_in_16_colors(run) }
     }
   }
 }

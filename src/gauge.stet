@@ -1,5 +1,6 @@
 // The tide gauges beside the map. Each lists the heights that matter in a basin, from the top down,
 // with the water in its place among them.
+import colors { ColorSupport }
 import extra/tui { Color, Frame, Style }
 import ./board { inches }
 import ./sea { Sea, draft }
@@ -55,15 +56,10 @@ fn notches(sea: Sea, index: Size) -> List<Notch> {
 }
 
 // `before` is the sea one step earlier, to show how far the water has moved.
-pub fn draw(edit frame: Frame, sea: Sea, before: Sea) {
+pub fn draw(edit frame: Frame, sea: Sea, before: Sea, palette: ColorSupport) {
   var row = 0
   for index, basin in sea.basins {
-    water = Style {
-      color: :rgb(255, 255, 255),
-      background: board.water_color(index, 1),
-      bold: true,
-    }
-
+    water = water_style(index, palette)
     name = sea.chart.outlines[index].name
     frame.put(0, row, name, Style { bold: true })
     barrels = "{basin.barrels} barrels"
@@ -91,6 +87,14 @@ pub fn draw(edit frame: Frame, sea: Sea, before: Sea) {
 
     row += 1
   }
+}
+
+fn water_style(basin: Size, palette: ColorSupport) -> Style {
+  background = board.water_color(basin, 1)
+
+  // Some terminals show bold black as gray.
+  if board.needs_dark_ink(background, palette) { return Style { color: :black, background } }
+  Style { color: :rgb(255, 255, 255), background, bold: true }
 }
 
 fn draw_notch(edit frame: Frame, row: Int, notch: Notch, post_style: Style) {

@@ -4,7 +4,7 @@ import ./voyages
 
 fn drawn(sea: Sea, before: Sea) -> List<Text> {
   var frame = Frame.new((columns + 10, 30))
-  draw(edit frame, sea, before)
+  draw(edit frame, sea, before, :true_color)
   frame.text().trim_end().lines().map(line => "{line.trim_end()}")
 }
 
@@ -71,7 +71,7 @@ test "a dry basin's gauge has none of the water's color, until water spills into
   start = Sea.new(Chart.new(voyages.all[3].plan))
   (sea, is_dry) = each((start, true), (walked(start, "drrrrrrr"), false))
   var frame = Frame.new((columns, 16))
-  draw(edit frame, sea, sea)
+  draw(edit frame, sea, sea, each(ColorSupport.ansi16, :ansi256, :true_color))
   top = drawn(sea, sea).find_where(line => line.starts_with("Salt Pan")) else panic("it has no pan")
   runs = frame.runs()[top..].flat_map(row => row)
   expect runs.any(run => run.text.trim() == "dry") == is_dry

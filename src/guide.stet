@@ -1,4 +1,5 @@
 // The opening page, which tells the story and the rules beside a picture of each piece.
+import colors { ColorSupport }
 import extra/term_ui as ui
 import extra/tui { Style }
 import ./board
@@ -26,7 +27,7 @@ const captions: List<(Text, Text)> = [
   ("A ridge", "Water that rises above it spills into the next basin."),
 ]
 
-pub fn show() {
+pub fn show(palette: ColorSupport) {
   ui.label("THE GIANT GOES WADING", style: Style { color: :yellow, bold: true }, align: :center)
   ui.column(height: :fixed(4), () => {
     ui.text(
@@ -40,7 +41,7 @@ pub fn show() {
   ui.canvas((edit frame) => {
     for square, (name, caption) in captions {
       row = square * board.square_rows
-      frame.put_frame(2, row, board.picture(sea, square, 0))
+      frame.put_frame(2, row, board.picture(sea, square, 0, palette))
       frame.put(board.square_columns + 4, row, name, Style { bold: true })
       frame.put(board.square_columns + 4, row + 1, caption, Style { dim: true })
     }

@@ -71,3 +71,22 @@ test "it says so if there's no terminal" {
   Terminal.attached = false
   expect main() == 1 and Log.lines.any(line => line.contains("can't use the terminal"))
 }
+
+test "a depth on pale water is black if the terminal has just 16 colors" {
+  run_as_written()
+  term = each("xterm", "linux", "xterm-256color")
+  Env.vars["TERM"] = term
+  Stdin.after(1s, "\r")
+  Stdin.after(2s, "q")
+  expect main() == 0
+
+  var pane = tui.Pane.new(80, 24, 0), has_black_depth = false
+  for piece in Stdout.out.chunks(16) {
+    _ = pane.push(piece)
+    if pane.row(5).any(run => run.text.trim() == "1" and run.style.color is :black) {
+      has_black_depth = true
+    }
+  }
+
+  expect has_black_depth == (term != "xterm-256color")
+}

@@ -1,5 +1,6 @@
 // What the screen shows, and what each key does.
 import bytes { encode_to, try_decode }
+import colors { ColorSupport }
 import extra/term_ui as ui
 import extra/tui { Key, Style }
 import ./app { App, Command, Notice }
@@ -48,7 +49,7 @@ fn is_pressed(key: Key) -> Bool {
 }
 
 // This runs again after every key or timer, so it changes the state only inside a handler.
-pub fn show(edit app: App) {
+pub fn show(edit app: App, palette: ColorSupport) {
   read_quit_keys(edit app)
   ui.with_size((columns, rows) => {
     if app.is_asking_to_quit { return quit_question() }
@@ -62,7 +63,7 @@ pub fn show(edit app: App) {
     ui.row(() => {
       ui.spacer()
       ui.column(width: :fixed(min_columns), height: :fixed(min_rows), () => {
-        if app.is_guide_open { guide.show() } else { play_screen(app) }
+        if app.is_guide_open { guide.show(palette) } else { play_screen(app, palette) }
       })
 
       ui.spacer()
@@ -129,15 +130,15 @@ fn read_keys(edit app: App) {
   }
 }
 
-fn play_screen(app: App) {
+fn play_screen(app: App, palette: ColorSupport) {
   attempt = app.attempt()
   heading(app)
   ui.column(height: :fixed(3), () => ui.text(app.voyage().story))
 
   ui.row(height: :fill, gap: 1, () => {
-    map(attempt)
+    map(attempt, palette)
     ui.canvas(width: :fixed(gauge.columns), (edit frame) => {
-      gauge.draw(edit frame, attempt.shown(), attempt.before_shown())
+      gauge.draw(edit frame, attempt.shown(), attempt.before_shown(), palette)
     })
   })
 
@@ -145,11 +146,11 @@ fn play_screen(app: App) {
   ui.label(key_help(app), style: quiet)
 }
 
-fn map(attempt: Attempt) {
+fn map(attempt: Attempt, palette: ColorSupport) {
   _ = ui.every("beat", beat_time)
   beat = Size(ui.elapsed().ms() / beat_time.ms())
   ui.canvas((edit frame) => {
-    board.draw(edit frame, attempt.shown(), beat)
+    board.draw(edit frame, attempt.shown(), beat, palette)
     if attempt.warning is none and attempt.outcome() is :underway {
       board.mark_dangers(edit frame, attempt.sea)
     }

@@ -10,7 +10,7 @@ const into_the_deep = "ddd|"
 const shortest_win = "wdddwddsdsddss"
 
 fn render(edit session: ui.Session, edit app: App) -> Frame {
-  session.render((edit provider) => with ui.View = edit provider { show(edit app) })
+  session.render((edit provider) => with ui.View = edit provider { show(edit app, :true_color) })
 }
 
 // Each timer fires as it falls due, as it does while the real game waits for a key.
@@ -143,8 +143,8 @@ test "the map, its marks and the gauges always show the step that she has just t
     before = replace(edit now, next)
 
     var expected = Frame.new((80, 16)), gauges = Frame.new((gauge.columns, 16))
-    board.draw(edit expected, now, 0)
-    gauge.draw(edit gauges, now, before)
+    board.draw(edit expected, now, 0, :true_color)
+    gauge.draw(edit gauges, now, before, :true_color)
     expected.put_frame(80 - gauge.columns, 0, gauges)
     is_dry = now.flooded().is_empty()
     for way in Direction.all {
