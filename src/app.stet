@@ -11,6 +11,8 @@ pub type Command = go(Direction) | confirm | undo | restart | hint | next_voyage
 // A hint has the shortest route that's left, if there is one.
 pub type Notice = refused(Refusal) | hint(List<Direction>?) | restart_undone
 
+pub type GuidePage = first | second
+
 pub type App {
   // One for each voyage, so that looking at another loses nothing.
   pub readonly attempts: List<Attempt>,
@@ -21,7 +23,8 @@ pub type App {
   pub readonly is_warning_seen: Bool = false,
   // Whether the question about quitting is up, in place of the game.
   pub readonly is_asking_to_quit: Bool = false,
-  pub is_guide_open: Bool = true,
+  // This is none while the guide is closed.
+  pub guide_page: GuidePage? = :first,
 }
   // A village is only ever flooded by a warning that has been seen, and just as it showed.
   claim every method {

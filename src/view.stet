@@ -59,11 +59,15 @@ pub fn show(edit app: App, palette: ColorSupport) {
       return ui.text("The giant needs more room: {min_columns} columns and {min_rows} rows.")
     }
 
-    if app.is_guide_open { read_guide_keys(edit app) } else { read_keys(edit app) }
+    if app.guide_page is not none { read_guide_keys(edit app) } else { read_keys(edit app) }
     ui.row(() => {
       ui.spacer()
       ui.column(width: :fixed(min_columns), height: :fixed(min_rows), () => {
-        if app.is_guide_open { guide.show(palette) } else { play_screen(app, palette) }
+        if app.guide_page is some(page) {
+          guide.show(page, palette)
+        } else {
+          play_screen(app, palette)
+        }
       })
 
       ui.spacer()
@@ -100,7 +104,15 @@ fn quit_question() {
 
 fn read_guide_keys(edit app: App) {
   for key in [Key.enter, :escape, :char(' '), :char('?')] {
-    if is_pressed(key) { app.is_guide_open = false }
+    if is_pressed(key) { app.guide_page = none }
+  }
+
+  for key in [Key.right, :char('>'), :char('.')] {
+    if is_pressed(key) { app.guide_page = :second }
+  }
+
+  for key in [Key.left, :char('<'), :char(',')] {
+    if is_pressed(key) { app.guide_page = :first }
   }
 }
 
@@ -119,7 +131,7 @@ fn wait_until_seen(edit app: App) {
 
 fn read_keys(edit app: App) {
   if app.has_unseen_warning() { wait_until_seen(edit app) }
-  if is_pressed(:char('?')) { app.is_guide_open = true }
+  if is_pressed(:char('?')) { app.guide_page = :first }
   if app.attempt().warning is not none and (is_pressed(:char('n')) or is_pressed(:escape)) {
     app.obey(:undo)
   }

@@ -58,9 +58,43 @@ test "the game opens with the guide, and ? brings it back" {
   var app = App.new()
   opening = play(edit app, "")
   expect opening.contains("THE GIANT GOES WADING")
-    and opening.contains("spills into the next basin")
-  expect not opening.contains("…")
-  expect screen_after("d?") == opening
+  expect play(edit app, ">").contains("spills into the next basin")
+  expect screen_after(each("d?", "?>\r?")) == opening
+}
+
+test "the guide's pages turn both ways, and Enter starts play from either" {
+  first = screen_after("?")
+  second = screen_after("?" + each(">", ".", right, ">>"))
+  expect first.lines()[23].contains("> next page") and second.lines()[23].contains("< first page")
+  expect screen_after("?>" + each("<", ",", "\x1b[D", "<<")) == first
+  expect screen_after(each("?", "?>") + "\r") == screen_after("")
+}
+
+// Each name in the guide, and something in the bottom row of its picture.
+const pictures: List<(Text, Text)> = [
+  ("The giant", "▟█▙"),
+  ("The sea", "3"),
+  ("A village", "E"),
+  ("A millstone", "▀▀▀"),
+  ("A mill", "mill"),
+  ("A barge", "▜███▛"),
+  ("A ford", "ford"),
+  ("A ridge", "+1.0"),
+  ("A sandbank", "sand"),
+  ("A crag", "/  \\"),
+  ("A dry pan", ". ."),
+]
+
+test "the guide fits, explains par, and has each picture by its name and apart from the others" {
+  pages = screen_after("?") + "\n" + screen_after("?>")
+  expect pages.contains("Par is the fewest steps") and not pages.contains("…")
+
+  lines = pages.lines()
+  for (name, picture) in pictures {
+    row = lines.find_where(line => line.ends_with(name)) else panic("{name} isn't explained")
+    expect lines[row + 1].trim().starts_with(picture) and lines[row + 1].ends_with(".")
+    expect lines[row - 1].is_blank() and lines[row + 2].is_blank()
+  }
 }
 
 test "a warning can't be confirmed while the guide hides it" {
@@ -433,7 +467,7 @@ test "q asks if any voyage has something to undo, even on the guide or too small
 }
 
 test "any other key returns from the question, and does nothing else" {
-  before = each("dr>", "dh", "d?", shortest_win)
+  before = each("dr>", "dh", "d?", "d?>", shortest_win)
   key = each("d", "n", "u", "r", "h", ">", "?", "é", "\r", "\t", "\x1b", "\x7f", "\x19", right)
   expect screen_after(before + "qq" + key) == screen_after(before)
 }
