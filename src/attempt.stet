@@ -170,3 +170,16 @@ pub fn Attempt.restart(edit self) {
   @sea = @past[0]
   @set_aside.push(replace(edit @past, []))
 }
+
+// A restart loses nothing: one undo later, all is as it was before any warning or flood.
+pub fn survives_restart(take attempt: Attempt) -> ProofOnly<Bool> {
+  require not attempt.past.is_empty()
+
+  claim result
+
+  var dry = copy attempt
+  if dry.warning is not none or dry.outcome() is :flooded { dry.undo() }
+  attempt.restart()
+  attempt.undo()
+  proof_only(identical(attempt, dry))
+}
