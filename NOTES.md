@@ -31,11 +31,10 @@ None.
 - A flood ends the attempt, and can be undone. She takes no more steps once a voyage is won or flooded.
 - A voyage counts as won only while it stands finished, so undoing or restarting it takes it off the count.
 - At Steps 0, `u` takes back the last restart, and the message line says so. More presses go on back through that attempt, and through earlier restarts.
-- A restart's warning or flood doesn't come back. `u` gives the dry position just before that step.
+- Undoing a restart never brings back a warning or a flood. It gives the dry position just before that step.
 - `r` at Steps 0 adds nothing to undo.
 - Steps counts only the steps since the start or the restart, and par is judged by that.
 - `q` asks first if any voyage has something to undo, even on the guide or a terminal that's too small. `y` then quits with status 0, and another `q` does nothing. Any other key only returns to the game, even Ctrl-Z or Ctrl-L. Ctrl-C always quits at once.
 - `n` only means no, so it does nothing unless there's a question.
 - Turning to another voyage works while a warning is up, and leaves it up.
-- Capital letters do what small ones do.
-- The guide always opens at its first page, and Enter starts play from either.
+- The guide always opens at its first page. The left and right arrows turn its pages too.
