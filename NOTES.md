@@ -1,7 +1,7 @@
 # Notes
 
 ## Open questions about the spec
-None.
+- What if the logbook's folder can't even be looked into? The ticket refuses a logbook that can't be read, but starts in a place that can't be written. The game can't tell whether a logbook is there, so it refuses.
 
 ## Rules that must always hold
 1. No water is ever made or lost. It's counted in whole barrels.
@@ -12,6 +12,9 @@ None.
 6. Undo puts everything back as it was, water included.
 7. Every voyage can be finished with every doorstep dry, and none counts as finished otherwise.
 8. A restart never loses a dry position. Undo brings each one back exactly, water included.
+9. Quitting and starting again gives back every best and every dry position exactly, water and undo included.
+10. A best only ever falls, and only by a win with every doorstep dry.
+11. Whatever a logbook holds, opening it never floods a village, or makes or loses water, a stone or a barge.
 
 ## Other rules
 - Levels are counted in tenths of an inch, and a barrel only runs to where it would lie lower. So two basins that are joined over a ridge can differ by a tenth.
@@ -26,15 +29,24 @@ None.
 - Grass, mills and villages hold no water, however high it stands.
 - A map's digits are depths below the usual waterline, and don't change with the level.
 - While a warning is up, the key that raised it does nothing, so holding it down is harmless. Any other direction steps back.
-- `y` does nothing until a fifth of a second after the warning is drawn, so one that's typed ahead floods nothing. The bottom line offers `y` from then on. The wait starts again on coming back from another voyage or from the question about quitting. The game doesn't wait for a terminal that lags.
+- `y` does nothing until a fifth of a second after the warning is drawn, so one that's typed ahead floods nothing. The bottom line offers `y` from then on. The wait starts again on coming back from another voyage, the list or the question about quitting. The game doesn't wait for a terminal that lags.
 - On a terminal smaller than 80 by 24 the game takes no keys but those for quitting, so that a warning can't be confirmed unseen.
 - A flood ends the attempt, and can be undone. She takes no more steps once a voyage is won or flooded.
-- A voyage counts as won only while it stands finished, so undoing or restarting it takes it off the count.
+- A voyage's best is the fewest steps in which it has ever been won. The count of voyages, and the closing words after a win, go by the voyages that have a best.
+- A win that beats an earlier best says so, with both numbers, until the next undo, restart or turn to a voyage. A first win or a tie doesn't.
 - At Steps 0, `u` takes back the last restart, and the message line says so. More presses go on back through that attempt, and through earlier restarts.
 - Undoing a restart never brings back a warning or a flood. It gives the dry position just before that step.
 - `r` at Steps 0 adds nothing to undo.
 - Steps counts only the steps since the start or the restart, and par is judged by that.
-- `q` asks first if any voyage has something to undo, even on the guide or a terminal that's too small. `y` then quits with status 0, and another `q` does nothing. Any other key only returns to the game, even Ctrl-Z or Ctrl-L. Ctrl-C always quits at once.
+- `q` tries to save, and asks first only if some play is still unsaved, giving the reason. It does so even on the guide, the list or a terminal that's too small. `y` then quits with status 0, and another `q` does nothing. Any other key only returns to the game, even Ctrl-Z or Ctrl-L. Ctrl-C always quits at once.
 - `n` only means no, so it does nothing unless there's a question.
-- Turning to another voyage works while a warning is up, and leaves it up.
+- Turning to another voyage or opening the list works while a warning is up, and leaves it up.
+- The list opens with the current voyage chosen, and goes round at the ends. An attempt is under way if it has a step, and is neither won nor flooded.
 - The guide always opens at its first page. The left and right arrows turn its pages too.
+- The guide opens by itself only when there's no logbook. One is first written when the guide is closed.
+- A warning or a flood isn't saved. That voyage opens at the dry position just before that step.
+- Closing the terminal or killing the game, even during a save, loses at most the last second's play.
+- With 10,000 steps to undo, starting takes under a second and the keys don't lag.
+- After a save fails, play goes on, and the screen says "Not saved" until one succeeds. The game tries again at each change and on quitting. It starts even if there's no place that it can write.
+- A logbook is refused if it can't be read, is empty, cut short or some other file, holds a position that dry steps can't reach or a best that no dry route gives, or is in use by another game. The game prints one line with the path and what's wrong, exits with status 1, and leaves the file untouched.
+- A game that can't write to the logbook's folder may be unable to mark it as in use, so a second one can start. Neither then saves over what the other has written, and nor does a game whose logbook is replaced while it runs. It says "Not saved".
