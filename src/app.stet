@@ -1,6 +1,6 @@
 // The whole game, and what each of the player's commands does to it. This module knows nothing
 // about the screen.
-import ./attempt { Attempt }
+import ./attempt { Attempt, Step }
 import ./chart { Chart, Direction }
 import ./pilot
 import ./sea { Refusal, Sea }
@@ -111,7 +111,10 @@ spec fn is_obeyed(
     }
     (:confirm, some(warning)) if is_warning_seen => {
       identical(after.sea, warning.sea)
-        and identical(after.past, before.past + [before.sea])
+        and identical(
+          after.past,
+          before.past + [Step { from: before.sea, direction: warning.direction }],
+        )
         and identical(after.set_aside, before.set_aside)
         and after.warning is none
     }

@@ -6,28 +6,31 @@ import ./sea { Sea }
 // A step that would flood a village, with its result.
 pub data Warning { direction: Direction, sea: Sea }
 
+// A step that has been taken, with the sea before it.
+pub data Step { from: Sea, direction: Direction }
+
+// The steps of one try, and the sea that they led to.
+pub data Track { past: List<Step>, sea: Sea }
+
 pub type Attempt {
   pub readonly sea: Sea,
-  // The sea before each step since the start or the last restart.
-  pub readonly past: List<Sea> = [],
-  // For each restart, the dry seas of the try that it ended, from the first to the last.
-  pub readonly set_aside: List<List<Sea>> = [],
+  // The steps since the start or the last restart.
+  pub readonly past: List<Step> = [],
+  // For each restart, the dry part of the try that it ended.
+  pub readonly set_aside: List<Track> = [],
   pub readonly warning: Warning? = none,
 }
   // Nothing follows a flood, so going back never leads to one.
-  claim every earlier in @past { earlier.are_doorsteps_dry() }
-  claim every seas in @set_aside {
-    every earlier in seas { earlier.are_doorsteps_dry() }
+  claim every step in @past { step.from.are_doorsteps_dry() }
+  claim every track in @set_aside {
+    track.sea.are_doorsteps_dry() and every step in track.past { step.from.are_doorsteps_dry() }
   }
   claim @warning is none or @sea.are_doorsteps_dry()
 
-  // Taking back a restart always has a sea to bring back.
-  claim every seas in @set_aside { not seas.is_empty() }
-
   // However an attempt goes, forward or back, no water, stone or barge is made or lost.
-  claim every earlier in @past { earlier.has_same_stock(@sea) }
-  claim every seas in @set_aside {
-    every earlier in seas { earlier.has_same_stock(@sea) }
+  claim every step in @past { step.from.has_same_stock(@sea) }
+  claim every track in @set_aside {
+    track.sea.has_same_stock(@sea) and every step in track.past { step.from.has_same_stock(@sea) }
   }
   claim if @warning is some(warning) { warning.sea.has_same_stock(@sea) }
   claim every method { @sea.has_same_stock(old @sea) }
@@ -57,7 +60,7 @@ pub fn Attempt.shown(self) -> read Sea {
 
 // The sea one step before the one that's shown. At the start, they're the same.
 pub fn Attempt.before_shown(self) -> read Sea {
-  if @warning is none and not @past.is_empty() { @past[@past.size - 1] } else { @sea }
+  if @warning is none and not @past.is_empty() { @past[@past.size - 1].from } else { @sea }
 }
 
 // Whether this is `before` with that step taken, or held as a warning if it floods a village.
@@ -68,7 +71,7 @@ pub spec fn Attempt.is_one_step_on(self, before: Attempt, direction: Direction) 
     and next.things == things
     and identical(@set_aside, before.set_aside)
     and if next.are_doorsteps_dry() {
-      @warning is none and identical(@past, before.past + [before.sea])
+      @warning is none and identical(@past, before.past + [Step { from: before.sea, direction }])
     } else {
       @warning?.direction == direction
         and identical(@sea, before.sea)
@@ -92,11 +95,13 @@ pub fn Attempt.step(edit self, direction: Direction) {
       and identical(@past, old @past)
   }
 
-  claim if succeeds and @warning is none { identical(@past, old @past + [old @sea]) }
+  claim if succeeds and @warning is none {
+    identical(@past, old @past + [Step { from: old @sea, direction }])
+  }
 
   next = @sea.after_step(direction)
   if next.flooded().is_empty() {
-    @past.push(replace(edit @sea, next))
+    @past.push(Step { from: replace(edit @sea, next), direction })
   } else {
     @warning = Warning { direction, sea: next }
   }
@@ -104,10 +109,15 @@ pub fn Attempt.step(edit self, direction: Direction) {
 
 pub fn Attempt.confirm(edit self) {
   claim identical(@sea, (old self).shown()) and @warning is none
-  claim if old @warning is not none { identical(@past, old @past + [old @sea]) }
+  claim if old @warning is some(warning) {
+    identical(@past, old @past + [Step { from: old @sea, direction: warning.direction }])
+  }
+
   claim identical(@set_aside, old @set_aside)
 
-  if @warning.take() is some(warning) { @past.push(replace(edit @sea, warning.sea)) }
+  if @warning.take() is some(warning) {
+    @past.push(Step { from: replace(edit @sea, warning.sea), direction: warning.direction })
+  }
 }
 
 pub fn Attempt.can_undo(self) -> Bool {
@@ -125,10 +135,14 @@ pub fn Attempt.is_just_restarted(self) -> Bool {
 // Whether this is `before`, less its warning, or else its last step, or else its last restart.
 pub spec fn Attempt.is_undone(self, before: Attempt) -> Bool {
   @warning is none
-    and if before.warning is none and not before.past.is_empty() {
-      identical(@past + [@sea], before.past) and identical(@set_aside, before.set_aside)
-    } else if before.warning is none and before.set_aside.last() is some(seas) {
-      identical(@past + [@sea], seas) and identical(@set_aside + [seas], before.set_aside)
+    and if before.warning is none and before.past.last() is some(step) {
+      identical(@sea, step.from)
+        and identical(@past + [step], before.past)
+        and identical(@set_aside, before.set_aside)
+    } else if before.warning is none and before.set_aside.last() is some(track) {
+      identical(@sea, track.sea)
+        and identical(@past, track.past)
+        and identical(@set_aside + [track], before.set_aside)
     } else {
       identical(@sea, before.sea)
         and identical(@past, before.past)
@@ -140,22 +154,34 @@ pub spec fn Attempt.is_undone(self, before: Attempt) -> Bool {
 pub fn Attempt.undo(edit self) {
   claim @is_undone(old self)
 
-  if @is_just_restarted() and @set_aside.pop() is some(seas) { @past = seas }
-  if @warning.take() is none and @past.pop() is some(before) { @sea = before }
+  if @warning.take() is not none { return }
+  if @past.pop() is some(step) {
+    @sea = step.from
+  } else if @set_aside.pop() is some(track) {
+    (@past, @sea) = (track.past, track.sea)
+  }
+}
+
+// Whether this track is the try that `attempt` is on, less a step that flooded a village.
+spec fn Track.is_dry_part_of(self, attempt: Attempt) -> Bool {
+  if not attempt.sea.are_doorsteps_dry() and attempt.past.last() is some(step) {
+    identical(@sea, step.from) and identical(@past + [step], attempt.past)
+  } else {
+    identical(@sea, attempt.sea) and identical(@past, attempt.past)
+  }
 }
 
 // Whether this is `before` back at its first sea, with each of its dry seas set aside.
 pub spec fn Attempt.is_restarted(self, before: Attempt) -> Bool {
-  dry_seas = if before.sea.are_doorsteps_dry() { before.past + [before.sea] } else { before.past }
-  identical(@sea, before.past.first() else before.sea)
+  identical(@sea, before.past.first()?.from else before.sea)
     and @past.is_empty()
     and @warning is none
     and if before.past.is_empty() {
       identical(@set_aside, before.set_aside)
     } else {
-      @set_aside.last() is some(seas)
-        and identical(seas, dry_seas)
-        and identical(@set_aside, before.set_aside + [seas])
+      @set_aside.last() is some(track)
+        and track.is_dry_part_of(before)
+        and identical(@set_aside, before.set_aside + [track])
     }
 }
 
@@ -166,9 +192,9 @@ pub fn Attempt.restart(edit self) {
   if @past.is_empty() { return }
 
   // A flood isn't kept, since only confirming its warning may bring one about.
-  if @outcome() is not :flooded { @past.push(@sea) }
-  @sea = @past[0]
-  @set_aside.push(replace(edit @past, []))
+  first = copy @past[0].from
+  if @outcome() is :flooded { @undo() }
+  @set_aside.push(Track { past: replace(edit @past, []), sea: replace(edit @sea, first) })
 }
 
 // A restart loses nothing: one undo later, all is as it was before any warning or flood.

@@ -18,6 +18,13 @@ test "a step that would flood is shown, and isn't taken until it's confirmed" {
   expect attempt.sea == walked(shore(), "rr") and attempt.outcome() is :flooded
 }
 
+test "each step is kept with its direction, even one that floods" {
+  var attempt = played(shore(), "durr")
+  attempt.confirm()
+  expect attempt.past.map(step => step.direction) == directions("durr")
+  expect attempt.past[3].from == walked(shore(), "r")
+}
+
 test "undo takes back a warning, a flood, and then each step" {
   var attempt = played(shore(), "rr")
   if each(false, true) { attempt.confirm() }
