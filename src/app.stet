@@ -9,7 +9,11 @@ import ./voyages { Voyage }
 pub type Command = go(Direction) | confirm | undo | restart | hint | next_voyage | previous_voyage
 
 // A hint has the shortest route that's left, if there is one.
-pub type Notice = refused(Refusal) | hint(List<Direction>?) | restart_undone
+pub type Notice =
+  | refused(Refusal)
+  | hint(List<Direction>?)
+  | restart_undone
+  | new_best(steps: Size, beaten: Size)
 
 pub type GuidePage = first | second
 
@@ -57,11 +61,9 @@ pub fn App.voyage(self) -> read Voyage { voyages.all[@current] }
 pub fn App.attempt(self) -> read Attempt { @attempts[@current] }
 
 pub fn App.voyages_won(self) -> Size {
-  claim result == @attempts.count(attempt => {
-    attempt.sea.are_doorsteps_dry() and attempt.sea.is_every_mill_supplied()
-  })
+  claim result == @attempts.count(attempt => attempt.best is not none)
 
-  @attempts.count(attempt => attempt.outcome() is :won)
+  @attempts.count(attempt => attempt.best_steps() is not none)
 }
 
 pub fn App.has_unseen_warning(self) -> Bool {
@@ -156,14 +158,22 @@ pub fn App.obey(edit self, command: Command) {
 
   if @ignores(command) { return }
 
-  @notice = none
+  // A new best stays up through the keys that do nothing after a win, as one may be held down.
+  if not (@notice is some(:new_best(_, _)) and command is :go(_) | :confirm | :hint) {
+    @notice = none
+  }
+
   @is_warning_seen = false
   edit attempt = @attempts[@current]
   match command {
     :go(direction) => if attempt.warning is not none {
       attempt.undo()
     } else if attempt.outcome() is :underway {
+      earlier_best = attempt.best_steps()
       attempt.step(direction) catch refusal { @notice = :refused(refusal) }
+      if earlier_best is some(beaten) and attempt.best_steps() != beaten {
+        @notice = :new_best(attempt.past.size, beaten)
+      }
     }
     :confirm => attempt.confirm()
     :undo => {

@@ -1,5 +1,5 @@
-// One try at a voyage: the steps taken so far, a step that's waiting to be confirmed, and the
-// earlier tries that undo can go back to.
+// One try at a voyage: the steps taken so far, a step that's waiting to be confirmed, the earlier
+// tries that undo can go back to, and the best win.
 import ./chart { Direction }
 import ./sea { Sea }
 
@@ -19,6 +19,8 @@ pub type Attempt {
   // For each restart, the dry part of the try that it ended.
   pub readonly set_aside: List<Track> = [],
   pub readonly warning: Warning? = none,
+  // The shortest win so far.
+  pub readonly best: Frozen<Track>? = none,
 }
   // Nothing follows a flood, so going back never leads to one.
   claim every step in @past { step.from.are_doorsteps_dry() }
@@ -35,6 +37,9 @@ pub type Attempt {
   claim if @warning is some(warning) { warning.sea.has_same_stock(@sea) }
   claim every method { @sea.has_same_stock(old @sea) }
 
+  // Nothing but a step changes the best.
+  claim every method except [step] { identical(@best, old @best) }
+
 pub type Outcome = underway | won | flooded
 
 pub fn Attempt.new(take sea: Sea) -> Attempt { Attempt { sea } }
@@ -46,6 +51,8 @@ pub fn Attempt.outcome(self) -> Outcome {
   if not @sea.flooded().is_empty() { return :flooded }
   if @sea.mills_waiting() == 0 { :won } else { :underway }
 }
+
+pub fn Attempt.best_steps(self) -> Size? { @best?.past.size }
 
 // The sea to draw, which is the result of the step in question if there is one.
 pub fn Attempt.shown(self) -> read Sea {
@@ -99,12 +106,27 @@ pub fn Attempt.step(edit self, direction: Direction) {
     identical(@past, old @past + [Step { from: old @sea, direction }])
   }
 
+  // A win becomes the best just when it's shorter than any before.
+  claim if succeeds and @outcome() is :won and (old self).is_beaten_by(@past.size) {
+    @best is some(best) and identical(best.past, @past) and identical(best.sea, @sea)
+  } else {
+    identical(@best, old @best)
+  }
+
   next = @sea.after_step(direction)
   if next.flooded().is_empty() {
     @past.push(Step { from: replace(edit @sea, next), direction })
+    if @outcome() is :won and @is_beaten_by(@past.size) {
+      @best = Frozen.of(Track { past: @past, sea: @sea })
+    }
   } else {
     @warning = Warning { direction, sea: next }
   }
+}
+
+fn Attempt.is_beaten_by(self, steps: Size) -> Bool {
+  best = @best_steps() else return true
+  steps < best
 }
 
 pub fn Attempt.confirm(edit self) {

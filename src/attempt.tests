@@ -109,3 +109,22 @@ test "any play matches a plain model, and can be undone to the start" (actions: 
 
   expect attempt == Attempt.new(shore())
 }
+
+test "the best is the fewest steps of any win, whatever is undone or restarted" (
+  actions: List<Action>,
+) {
+  var attempt = Attempt.new(sea_of("x .o . .G 1 2 1 A")), wins = List<Size>()
+  for action in actions {
+    match action {
+      :left | :right => if attempt.warning is none and attempt.outcome() is :underway {
+        attempt.step(if action is :left { :left } else { :right }) catch _ {}
+      }
+      :confirm => attempt.confirm()
+      :undo => attempt.undo()
+      :restart => attempt.restart()
+    }
+
+    if attempt.outcome() is :won { wins.push(attempt.past.size) }
+    expect attempt.best_steps() == wins.min()
+  }
+}

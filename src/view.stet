@@ -175,7 +175,8 @@ fn heading(app: App) {
     title = "{app.current + 1}. {voyage.title}"
     ui.label(title, style: Style { color: :yellow, bold: true })
     ui.spacer()
-    ui.label("Steps {app.attempt().past.size} (par {voyage.par})")
+    best = if app.attempt().best_steps() is some(steps) { ", best {steps}" } else { "" }
+    ui.label("Steps {app.attempt().past.size} (par {voyage.par}{best})")
     ui.label("Voyages {app.voyages_won()}/{app.attempts.size}")
   })
 }
@@ -223,6 +224,7 @@ fn notice_text(notice: Notice) -> Text {
   match notice {
     :refused(refusal) => refusal.message
     :restart_undone => "The restart is undone."
+    :new_best(steps, beaten) => "A new best: {steps} beats {beaten}."
     :hint(none) => "A gull circles, and finds no dry way from here. Undo, or start again."
     :hint(some(route)) => {
       steps = route.size.with_noun("step", "steps")

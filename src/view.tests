@@ -333,10 +333,31 @@ test "Enter doesn't lead on from a flood" {
   expect screen_after(into_the_deep + "y\r").contains("Eelwick is flooded.")
 }
 
-test "the heading counts a voyage only while it stands won" {
-  expect screen_after(shortest_win + each("", ">", ">d<")).contains("Voyages 1/10")
-  expect screen_after(shortest_win + each("u", "r")).contains("Voyages 0/10")
+test "the heading counts a voyage once it has a best" {
+  expect screen_after(shortest_win + each("", ">", ">d<", "u", "r")).contains("Voyages 1/10")
   expect screen_after(into_the_deep + each("", "y")).contains("Voyages 0/10")
+}
+
+test "the best is the shortest win so far, and only a win that beats it says so" {
+  var app = past_the_guide()
+  for (typed, heading, beats) in [
+    ("ad" + shortest_win, "Steps 16 (par 14, best 16)", false),
+    ("r", "Steps 0 (par 14, best 16)", false),
+    (shortest_win, "Steps 14 (par 14, best 14)", true),
+    ("radad" + shortest_win, "Steps 18 (par 14, best 14)", false),
+    ("u", "Steps 17 (par 14, best 14)", false),
+    ("r" + shortest_win, "Steps 14 (par 14, best 14)", false),
+  ] {
+    screen = play(edit app, typed)
+    expect screen.contains(heading) and screen.contains("Voyages 1/10")
+    expect screen.contains("beats") == beats and screen.contains("14 beats 16.") == beats
+  }
+}
+
+test "a key that's held down doesn't hide a new best, but an undo or another voyage does" {
+  beaten = "ad{shortest_win}r{shortest_win}"
+  expect screen_after(beaten + each("sss", "h", "y")) == screen_after(beaten)
+  expect not screen_after(beaten + each("u", "us", "ru", ">", "\r")).contains("beats")
 }
 
 test "only a win in par is called the shortest, and one win doesn't keep her promise" {
@@ -344,7 +365,7 @@ test "only a win in par is called the shortest, and one win doesn't keep her pro
   expect not screen_after(shortest_win).contains("Her promise is kept")
 
   longer = screen_after("ad" + shortest_win)
-  expect longer.contains("Delivered") and longer.contains("Steps 16 (par 14)")
+  expect longer.contains("Delivered") and longer.contains("Steps 16 (par 14, best 16)")
   expect not longer.contains("fewer steps")
 }
 
@@ -358,10 +379,10 @@ fn stands_at(screen: Str, steps: Int, level: Str) -> Bool {
 }
 
 test "u takes back the restart of a voyage that was won" {
-  for (typed, steps, won) in [("", 14, 1), ("r", 0, 0), ("ru", 14, 1), ("ruu", 13, 0)] {
+  for (typed, steps) in [("", 14), ("r", 0), ("ru", 14), ("ruu", 13)] {
     screen = screen_after(shortest_win + typed)
-    expect screen.contains("Steps {steps} ") and screen.contains("Voyages {won}/10")
-    expect screen.contains("Delivered") == (won == 1)
+    expect screen.contains("Steps {steps} ") and screen.contains("Voyages 1/10")
+    expect screen.contains("Delivered") == (steps == 14)
     expect screen.contains("The restart is undone.") == (typed == "ru")
   }
 }
@@ -525,6 +546,9 @@ test "the whole game can be played through, and nothing is ever cut off" {
   for words in ["Delivered", "The restart is undone.", "fewer steps", "Her promise is kept"] {
     expect screen.contains(words) and not screen.contains("…")
   }
+
+  // Her promise goes by the bests, so a restart of another voyage doesn't break it.
+  expect play(edit app, ">r<").contains("Her promise is kept")
 }
 
 test "no keys but y flood a village, on a screen of any size" (

@@ -47,7 +47,7 @@ fn main() {
   terminal.add("y".bytes)
   wait_for(terminal, edit screen, "y flood it")
   terminal.add("n".bytes)
-  wait_for(terminal, edit screen, "Steps 2 (par 14)")
+  wait_for(terminal, edit screen, "Steps 2 (par 14, best 14)")
 
   // The n answers the question about quitting, and the y comes too soon for the warning.
   terminal.add("d".bytes)
