@@ -27,6 +27,8 @@ pub type App {
   pub readonly is_warning_seen: Bool = false,
   // Whether the question about quitting is up, in place of the game.
   pub readonly is_asking_to_quit: Bool = false,
+  // The voyage that's chosen in the list. This is none while the list is closed.
+  pub readonly chosen: Size? = none,
   // This is none while the guide is closed.
   pub guide_page: GuidePage? = :first,
 }
@@ -50,8 +52,9 @@ pub type App {
     }
   }
 
-  // So nothing floods while the question is up, and afterward the warning has to be seen again.
-  claim if @is_asking_to_quit { not @is_warning_seen }
+  // So nothing floods while the question or the list is up, and afterward the warning has to be
+  // seen again.
+  claim if @is_asking_to_quit or @chosen is not none { not @is_warning_seen }
 
 pub fn App.new() -> App {
   App { attempts: voyages.all.map(voyage => Attempt.new(Sea.new(Chart.new(voyage.plan)))) }
@@ -74,9 +77,38 @@ pub fn App.has_unseen_warning(self) -> Bool {
 pub fn App.mark_warning_seen(edit self) {
   claim identical(@attempts, old @attempts) and @current == old @current
   claim @is_warning_seen
-    == (@attempts.get(@current)?.warning is not none and not @is_asking_to_quit)
+    == (@attempts.get(@current)?.warning is not none and not @is_asking_to_quit and @chosen is none)
 
-  @is_warning_seen = @attempt().warning is not none and not @is_asking_to_quit
+  @is_warning_seen = @attempt().warning is not none and not @is_asking_to_quit and @chosen is none
+}
+
+pub fn App.open_list(edit self) {
+  claim identical(self, App { ..old self, chosen: old @current, is_warning_seen: false })
+
+  @is_warning_seen = false
+  @chosen = @current
+}
+
+// Moves this many rows down the list, going round at the ends.
+pub fn App.choose(edit self, rows: Int) {
+  claim identical(self, App { ..old self, chosen: @chosen })
+
+  if @chosen is some(chosen) { @chosen = (chosen + rows).floor_mod(@attempts.size) }
+}
+
+pub fn App.turn_to_chosen(edit self) {
+  claim identical(@attempts, old @attempts) and @chosen is none
+  claim @current == (old @chosen else old @current)
+
+  chosen = @chosen.take() else return
+  @notice = none
+  @current = chosen
+}
+
+pub fn App.close_list(edit self) {
+  claim identical(self, App { ..old self, chosen: none })
+
+  @chosen = none
 }
 
 // Returns true if there's nothing to lose by quitting at once. Otherwise it puts up the question.

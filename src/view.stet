@@ -10,6 +10,7 @@ import ./gauge
 import ./guide
 import ./news
 import ./sea { Sea }
+import ./voyage_list
 
 const min_columns = 80
 const min_rows = 24
@@ -59,12 +60,21 @@ pub fn show(edit app: App, palette: ColorSupport) {
       return ui.text("The giant needs more room: {min_columns} columns and {min_rows} rows.")
     }
 
-    if app.guide_page is not none { read_guide_keys(edit app) } else { read_keys(edit app) }
+    if app.guide_page is not none {
+      read_guide_keys(edit app)
+    } else if app.chosen is not none {
+      read_list_keys(edit app)
+    } else {
+      read_keys(edit app)
+    }
+
     ui.row(() => {
       ui.spacer()
       ui.column(width: :fixed(min_columns), height: :fixed(min_rows), () => {
         if app.guide_page is some(page) {
           guide.show(page, palette)
+        } else if app.chosen is some(chosen) {
+          voyage_list.show(app.attempts, chosen)
         } else {
           play_screen(app, palette)
         }
@@ -116,6 +126,13 @@ fn read_guide_keys(edit app: App) {
   }
 }
 
+fn read_list_keys(edit app: App) {
+  if is_pressed(:up) or is_pressed(:char('w')) { app.choose(-1) }
+  if is_pressed(:down) or is_pressed(:char('s')) { app.choose(1) }
+  if is_pressed(:enter) { app.turn_to_chosen() }
+  if is_pressed(:escape) or is_pressed(:char('l')) { app.close_list() }
+}
+
 // Keys that arrive together are all handled before anything is drawn, and a timer that they start
 // counts from when they were read. But a timer with any delay only fires after a frame. So one
 // finds out that the warning is drawn, and another counts from then.
@@ -132,6 +149,7 @@ fn wait_until_seen(edit app: App) {
 fn read_keys(edit app: App) {
   if app.has_unseen_warning() { wait_until_seen(edit app) }
   if is_pressed(:char('?')) { app.guide_page = :first }
+  if is_pressed(:char('l')) { app.open_list() }
   if app.attempt().warning is not none and (is_pressed(:char('n')) or is_pressed(:escape)) {
     app.obey(:undo)
   }
@@ -234,11 +252,17 @@ fn notice_text(notice: Notice) -> Text {
 }
 
 fn key_help(app: App) -> Str {
-  if app.has_unseen_warning() { return "             n step back   < > voyage   q quit" }
-  if app.attempt().warning is not none { return "y flood it   n step back   < > voyage   q quit" }
+  if app.has_unseen_warning() {
+    return "             n step back   < > voyage   l list   q quit"
+  }
+
+  if app.attempt().warning is not none {
+    return "y flood it   n step back   < > voyage   l list   q quit"
+  }
+
   match app.attempt().outcome() {
-    :underway => "arrows wade   u undo   r restart   h hint   < > voyage   ? guide   q quit"
-    :won => "Enter next voyage   u undo   r restart   < > voyage   q quit"
-    :flooded => "u undo   r restart   < > voyage   q quit"
+    :underway => "arrows wade  u undo  r restart  h hint  < > voyage  l list  ? guide  q quit"
+    :won => "Enter next voyage   u undo   r restart   < > voyage   l list   q quit"
+    :flooded => "u undo   r restart   < > voyage   l list   q quit"
   }
 }

@@ -243,6 +243,7 @@ table Typed | key: Str {
   next      | ">"
   previous  | "<"
   guide     | "?"
+  list      | "l"
   quit      | "q"
 }
 
@@ -274,6 +275,7 @@ table Move   | typed: Str | is_new_warning: Bool {
   restart    | "rddd"     | true
   come_back  | "<>"       | true
   guide      | "?"        | false
+  list       | "ll"       | true
   stay       | "qn"       | true
 }
 
@@ -462,6 +464,62 @@ test "capital letters do what small ones do" {
   expect screen_after(typed.upper_ascii()) == screen_after(typed)
 }
 
+// The words in each of the list's rows, with one space between them.
+fn list_rows(screen: Text) -> List<Text> {
+  screen.lines().filter(line => line.contains(" par ")).map(line => line.words().list().join(" "))
+}
+
+test "the list has each voyage's par, best, star and steps under way" {
+  screen = screen_after("{shortest_win}>dd" + each("l", "L"))
+  rows = list_rows(screen)
+  expect rows.size == 10 and rows[9] == "10. The Promise par 42" and not screen.contains("…")
+  expect rows[0] == "1. Wet Ankles par 14 best 14 ★"
+  expect rows[1] == "> 2. The Ferry par 16 2 steps under way"
+
+  (typed, ending) = each(
+    ("ad{shortest_win}rd", " best 16 1 step under way"),
+    (into_the_deep, " 2 steps under way"),
+    (into_the_deep + "y", ""),
+    ("ddr", ""),
+  )
+
+  expect list_rows(screen_after(typed + "l"))[0] == "> 1. Wet Ankles par 14{ending}"
+}
+
+test "the list goes round at its ends, and only Enter turns to the voyage that's chosen" {
+  (up, down) = each(("w", "s"), ("W", "S"), ("\x1b[A", "\x1b[B"))
+  listed = "{shortest_win}>ddl"
+  expect screen_after("{listed}r{up}{up}\r") == screen_after("{shortest_win}<")
+  expect screen_after("{listed}{up}{up}\rl{down}\r") == screen_after(shortest_win)
+  expect screen_after("{listed}{up}{up}\rl{down}" + each("\x1b", "l"))
+    == screen_after("{shortest_win}<")
+}
+
+test "other keys do nothing in the list, and a hint doesn't follow her to another voyage" {
+  key = each("r", "u", "\x7f", "a", "d", "h", "y", "n", ">", "<", "?", " ", right)
+  expect screen_after("ddl{key}") == screen_after("ddl")
+  expect screen_after("ddhl{key}l") == screen_after("ddh")
+  expect screen_after("hls\r") == screen_after(">")
+}
+
+test "the bottom line always offers the list, and fits" {
+  line = screen_after(each("", "ddd", into_the_deep, into_the_deep + "y", shortest_win)).lines()[23]
+  expect line.contains("l list") and line.ends_with("q quit")
+}
+
+test "a warning is still up after the list, and the wait for y starts again" {
+  var app = past_the_guide(), session = ui.Session.new((80, 24))
+  _ = next_frame(edit session, edit app, 0ms, "ddd")
+  expect next_frame(edit session, edit app, 1s).contains("y flood it")
+  listed = next_frame(edit session, edit app, 0ms, "l")
+  expect next_frame(edit session, edit app, 1s, "y") == listed
+
+  screen = next_frame(edit session, edit app, 0ms, each("ly", "\ry", "\x1by"))
+  expect screen.contains("That step would flood") and screen.contains("Steps 2 ")
+  expect not next_frame(edit session, edit app, 199ms, "y").contains("y flood it")
+  expect next_frame(edit session, edit app, 2ms, "y").contains("Eelwick is flooded.")
+}
+
 const question = "Your progress will be lost. Quit?"
 
 fn quits(edit app: App, typed: Str, size: (Int, Int) = (80, 24)) -> Bool {
@@ -479,7 +537,7 @@ test "q quits at once if there's nothing to undo" {
 
 test "q asks if any voyage has something to undo, even on the guide or too small a screen" {
   var app = past_the_guide()
-  _ = play(edit app, each("d", "dr>", "d?", shortest_win, into_the_deep, into_the_deep + "y"))
+  _ = play(edit app, each("d", "dr>", "d?", "dl", shortest_win, into_the_deep, into_the_deep + "y"))
   attempts = copy app.attempts
   size = each((80, 24), (40, 10))
   expect not quits(edit app, each("q", "qq", "QQQ"), size)
@@ -488,7 +546,7 @@ test "q asks if any voyage has something to undo, even on the guide or too small
 }
 
 test "any other key returns from the question, and does nothing else" {
-  before = each("dr>", "dh", "d?", "d?>", shortest_win)
+  before = each("dr>", "dh", "d?", "d?>", "dls", shortest_win)
   key = each("d", "n", "u", "r", "h", ">", "?", "é", "\r", "\t", "\x1b", "\x7f", "\x19", right)
   expect screen_after(before + "qq" + key) == screen_after(before)
 }
@@ -557,7 +615,7 @@ test "no keys but y flood a village, on a screen of any size" (
   rows: u8,
 ) {
   set_time_limit(120s)  // A long input asks for many hints, and each is a search.
-  letters = "wasdwasddddurn><h?q\r|"
+  letters = "wasdwasddddurn><h?lq\r|"
   var app = past_the_guide()
   _ = play(edit app, choices.map(choice => "{Char(letters[choice % letters.size])}").join(""))
   expect app.attempts.all(attempt => attempt.outcome() is not :flooded)

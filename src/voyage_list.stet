@@ -1,0 +1,34 @@
+// The list of voyages, with how each one stands.
+import extra/term_ui as ui
+import extra/tui { Style }
+import ./attempt { Attempt }
+import ./voyages
+
+pub fn show(attempts: [Attempt], chosen: Size) {
+  ui.label("THE LOGBOOK", style: Style { color: :yellow, bold: true }, align: :center)
+  ui.label("")
+  for index, attempt in attempts {
+    if index == chosen {
+      ui.label(" > {row(index, attempt)}", style: Style { color: :yellow, bold: true })
+    } else {
+      ui.label("   {row(index, attempt)}")
+    }
+  }
+
+  ui.spacer()
+  ui.label("up down choose   Enter turn to it   Esc or l back   q quit", style: Style { dim: true })
+}
+
+fn row(index: Size, attempt: Attempt) -> Text {
+  voyage = voyages.all[index]
+  number = "{index + 1}.".pad_start(3)
+  best = match attempt.best_steps() {
+    none => ""
+    some(steps) if steps == voyage.par => "best {steps} ★"
+    some(steps) => "best {steps}"
+  }
+
+  is_under_way = attempt.outcome() is :underway and not attempt.past.is_empty()
+  steps = if is_under_way { "{attempt.past.size.with_noun("step", "steps")} under way" } else { "" }
+  "{number} {voyage.title.pad_end(20)} par {voyage.par}   {best.pad_end(12)} {steps}"
+}
