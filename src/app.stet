@@ -2,6 +2,7 @@
 // about the screen.
 import ./attempt { Attempt, Step }
 import ./chart { Chart, Direction }
+import ./logbook { Flaw, Logbook }
 import ./pilot
 import ./sea { Refusal, Sea }
 import ./voyages { Voyage }
@@ -58,6 +59,24 @@ pub type App {
 
 pub fn App.new() -> App {
   App { attempts: voyages.all.map(voyage => Attempt.new(Sea.new(Chart.new(voyage.plan)))) }
+}
+
+// The game as a logbook left it. A voyage that has been added since then is at its start.
+pub fn App.from_logbook(logbook: Logbook) -> App {
+  var attempts = App.new().attempts
+  if logbook.current >= attempts.size or logbook.entries.size > attempts.size {
+    fail Flaw.no_voyage
+  }
+
+  for index, entry in logbook.entries {
+    attempts[index] = Attempt.from_entry(attempts[index].sea, entry)
+  }
+
+  App { attempts, current: logbook.current, guide_page: none }
+}
+
+pub fn App.logbook(self) -> Logbook {
+  Logbook { current: @current, entries: @attempts.map(attempt => attempt.entry()) }
 }
 
 pub fn App.voyage(self) -> read Voyage { voyages.all[@current] }

@@ -1,6 +1,7 @@
 // One try at a voyage: the steps taken so far, a step that's waiting to be confirmed, the earlier
 // tries that undo can go back to, and the best win.
 import ./chart { Direction }
+import ./logbook { Entry, Flaw, Route }
 import ./sea { Sea }
 
 // A step that would flood a village, with its result.
@@ -88,7 +89,7 @@ pub spec fn Attempt.is_one_step_on(self, before: Attempt, direction: Direction) 
 
 // Takes a step at once, unless it would flood a village. That one becomes the warning.
 pub fn Attempt.step(edit self, direction: Direction) {
-  require @warning is none and @outcome() is not :flooded
+  require @warning is none and @outcome() is :underway
 
   claim @sea.are_doorsteps_dry()
   claim succeeds == ((old @sea).places_after(direction) is not none)
@@ -230,4 +231,43 @@ pub fn survives_restart(take attempt: Attempt) -> ProofOnly<Bool> {
   attempt.restart()
   attempt.undo()
   proof_only(identical(attempt, dry))
+}
+
+fn route_of(past: [Step]) -> Route { past.map(step => step.direction) }
+
+// What a logbook keeps of this voyage, which leaves out a warning or a flood.
+pub fn Attempt.entry(self) -> Entry {
+  var route = route_of(@past)
+  if @outcome() is :flooded { _ = route.pop() }
+  Entry {
+    route,
+    set_aside: @set_aside.map(track => route_of(track.past)),
+    best: @best.map(best => route_of(best.past)),
+  }
+}
+
+// Walks a route again. Returns none if a step is refused, floods a village or follows a win.
+fn retrace(start: Sea, route: [Direction]) -> Track? {
+  var track = Track { past: [], sea: start }
+  for direction in route {
+    if track.sea.mills_waiting() == 0 { return none }
+    next = track.sea.after_step(direction) catch _ { return none }
+    if not next.flooded().is_empty() { return none }
+    track.past.push(Step { from: replace(edit track.sea, next), direction })
+  }
+
+  track
+}
+
+pub fn Attempt.from_entry(start: Sea, entry: Entry) -> Attempt {
+  Track { past, sea } = retrace(start, entry.route) else fail Flaw.unreachable
+  var set_aside = List<Track>()
+  for route in entry.set_aside {
+    set_aside.push(retrace(start, route) else fail Flaw.unreachable)
+  }
+
+  route = entry.best else return Attempt { sea, past, set_aside }
+  best = retrace(start, route) else fail Flaw.false_best
+  if best.sea.mills_waiting() > 0 { fail Flaw.false_best }
+  Attempt { sea, past, set_aside, best: Frozen.of(best) }
 }

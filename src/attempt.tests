@@ -40,8 +40,7 @@ test "a voyage is won when every mill has its stone, but never with a village fl
   start = sea_of("x .o .G 1 2 1 A")
   expect played(start, "l").outcome() is :won
 
-  var attempt = played(start, "lrrr")
-  attempt.confirm()
+  attempt = Attempt.new(walked(start, "lrrr"))
   expect attempt.sea.mills_waiting() == 0 and attempt.outcome() is :flooded
 }
 
