@@ -1,0 +1,84 @@
+// The file that holds the logbook: where it is, and how a game reads it, keeps it to itself and
+// replaces it.
+import cli
+import file_details
+import io
+import settings
+import ./logbook { Logbook }
+
+pub data Place { folder: Path, path: Path }
+
+// The file that the player named, or else the usual one. It's none if there's no home folder.
+pub fn place(named: cli.File?) -> Place? {
+  if named is some(file) {
+    return Place { folder: "{file.setting().parent_folder()}", path: file.path() }
+  }
+
+  folder = try (settings.path("XDG_STATE_HOME/wading")
+    else settings.path("LOCALAPPDATA/wading")
+    else settings.path("HOME/.local/state/wading"))
+  Place { folder, path: "{folder}/logbook" }
+}
+
+pub table Clash | message: Str {
+  in_use        | "another game is using it"
+  replaced      | "something else has written to it since this game began"
+}
+
+pub type LogbookFile {
+  place: Place,
+  // This is none until the game can write in the folder.
+  lock: io.Lock? = none,
+  // All that this game may save over: what it last found there, and what it has tried to put there
+  // since. A save that fails may still have replaced the file.
+  own: List<List<u8>> = [],
+}
+
+// Takes the file for this game, and returns it with its logbook, if it has one yet.
+pub fn open(place: Place) -> (LogbookFile, Logbook?) {
+  // This comes first, so that no lock is left beside some other file.
+  _ = read(place.path)
+
+  var file = LogbookFile { place }
+  file.take_lock() catch io.Error(_) {}  // Each save tries again, and reports a failure.
+
+  contents = read(place.path) else return (file, none)
+  file.own.push(contents)
+  (file, logbook.decode(contents))
+}
+
+// Returns none if nothing is there. Some other file may be huge, so the header is read first.
+fn read(path: Path) -> List<u8>? {
+  file = file_details.open_regular_file(path) catch io.Error(e) {
+    if e.reason is :missing | :not_folder { return none }
+    fail e
+  }
+
+  logbook.check_header(file.read_exact(0, logbook.header.size) else file.read_all())
+  file.read_all()
+}
+
+// Each save puts a new file in the logbook's place, so the lock is on a file beside it. The system
+// lets go of a lock when its game ends, even by a kill.
+fn LogbookFile.take_lock(edit self) {
+  if @lock is none or not io.exists(@place.folder) { io.make_folders(@place.folder) }
+
+  // Games that reach one logbook by different links have to meet at one lock.
+  path: Path = "{file_details.resolve_link(@place.path)}.lock"
+  if @lock is not none and io.exists(path) { return }
+  @lock = io.lock(path, 0s) catch io.Error { reason: :busy, .. } { fail Clash.in_use }
+}
+
+// After a kill or a power cut, the file has the old logbook or the new one.
+pub fn LogbookFile.save(edit self, latest: Logbook) {
+  @take_lock()
+
+  // The lock isn't enough, since another game may have come and gone before this one could take it.
+  contents = logbook.encode(latest)
+  io.update(@place.path, wait: 0s, found => {
+    if found is some(bytes) and not @own.has(bytes) { fail Clash.replaced }
+    @own.retain(bytes => found == bytes)
+    @own.push(contents)
+    copy contents
+  })
+}
