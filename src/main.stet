@@ -2,13 +2,23 @@
 import cli
 import io
 import screen_io { ScreenIo }
+import settings
+import system
+import tasks
 import terminal
 import extra/term_ui as ui
 import ./app { App }
+import ./logbook { Flaw }
+import ./logbook_file { Clash, LogbookFile, Place }
+import ./saver { Progress, Saves }
 import ./view
 
 // Push millstones across a small sea, as a giant whose own body raises the water.
-data Options is cli.Cli {}
+data Options {
+  logbook: cli.File?,  // keep the game in this file, and not in the usual one
+}
+
+Options is cli.Cli { logbook as "--logbook PATH" }
 
 // How long the program has to finish after a signal such as SIGTERM.
 const time_to_stop = 5s
@@ -17,13 +27,20 @@ const time_to_stop = 5s
 fn run_on_screen(edit app: App) -> ui.Ending {
   palette = terminal.palette(:output)
   (ending, received) = terminal.full_screen(time_to_stop, screen => with ScreenIo = screen.io() {
-    ui.run(
+    ending = ui.run(
       edit app,
       ui.Options { uses_mouse: false, uses_alt: false },
       (edit draft, edit provider) => with ui.View = edit provider {
         view.show(edit draft, palette)
+
+        // Nothing changes under the guide, and a new player gets no logbook until it's closed.
+        if draft.guide_page is none { Saves.offer(draft.logbook()) }
       },
     )
+
+    // While the terminal is still taken over, a second Ctrl-C can't cut this short.
+    as_cleanup(saver.finish)
+    ending
   })
 
   // If a signal stopped the program, it exits by that signal once main has returned.
@@ -31,11 +48,35 @@ fn run_on_screen(edit app: App) -> ui.Ending {
   ending
 }
 
+// The file, and the game that it holds, if it holds one yet.
+fn open_game(place: Place) -> (LogbookFile?, App?) {
+  (file, found) = logbook_file.open(place)
+  (file, App.from_logbook(found else return (file, none)))
+}
+
 fn main() -> u8 {
-  _ = cli.read<Options>("wading") catch e { return cli.report(e) }
-  var app = App.new()
-  ending = run_on_screen(edit app) catch e {
-    return io.report(1, "wading: can't use the terminal: {e}")
+  options = cli.read<Options>("wading") catch e { return cli.report(e) }
+  place = logbook_file.place(options.logbook) catch e { return settings.report(e) }
+  var (file, resumed) = if place is some(known) {
+    open_game(known) catch e {
+      problem = match e {
+        Flaw(flaw) => "{known.path}: {flaw.message}"
+        Clash(clash) => "{known.path}: {clash.message}"
+        io.Error(error) => error.unquoted()
+      }
+
+      return io.report(1, "wading: can't open the logbook {system.unquoted_line(problem)}")
+    }
+  } else {
+    (none, none)
+  }
+
+  progress = Progress.new(resumed.map(app => app.logbook()))
+  var app = resumed else App.new()
+  ending = with Saves = progress {
+    tasks.cancel_when_with(edit file, () => run_on_screen(edit app), saver.keep_saving) catch e {
+      return io.report(1, "wading: can't use the terminal: {e}")
+    }
   }
 
   match ending {

@@ -20,6 +20,7 @@ fn main() {
   options = exec.Start {
     input: :terminal,
     output: :terminal,
+    settings: [exec.EnvVar { name: "XDG_STATE_HOME", value: "state" }],
     rows: 24,
     columns: 80,
     input_permit: exec.any_input(),

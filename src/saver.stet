@@ -1,0 +1,72 @@
+// Saves the logbook in a task of its own, so that the keys never wait for the disk.
+import io
+import tasks
+import ./logbook { Logbook }
+import ./logbook_file { Clash, LogbookFile }
+
+const save_due = tasks.Notify.new()
+pub const save_ended = tasks.Notify.new()
+
+pub shared port Saves = Progress { offer, retry, due, record, problem }
+
+pub type Progress {
+  // This is none until there's a logbook.
+  latest: Logbook?,
+  // Whether `latest` is still to be tried.
+  is_due: Bool = false,
+  // Why the last save failed, if it did.
+  failure: Text? = none,
+}
+
+pub fn Progress.new(found: Logbook?) -> Progress { Progress { latest: found } }
+
+// Has this saved, unless it's the same as the last one.
+pub fn Progress.offer(edit self, take logbook: Logbook) {
+  if @latest == logbook { return }
+  @latest = logbook
+  @is_due = true
+  save_due.wake_all()
+}
+
+fn Progress.retry(edit self) {
+  if @failure is not none { @is_due = true }
+  save_due.wake_all()
+}
+
+fn Progress.due(self) -> Logbook? {
+  if @is_due { @latest } else { none }
+}
+
+fn Progress.record(edit self, tried: Logbook, take failure: Text?) {
+  @is_due = @latest != tried
+  @failure = failure
+  save_ended.wake_all()
+}
+
+pub fn Progress.problem(self) -> Text? { @failure }
+
+// Runs until it's canceled. Changes that come during a save are all kept by the next one.
+pub fn keep_saving(edit file: LogbookFile?) {
+  while save_due.wait_for_item(() => Saves.due()) is :ok(logbook) {
+    Saves.record(logbook, try_to_save(edit file, logbook))
+  }
+}
+
+// Returns why it failed, if it did.
+fn try_to_save(edit place: LogbookFile?, logbook: Logbook) -> Text? {
+  edit file = place else return "there's no home folder, so name a file with --logbook"
+  file.save(logbook) catch e {
+    return match e {
+      Clash(clash) => clash.message
+      io.Error(error) => error.unquoted()
+    }
+  }
+
+  none
+}
+
+// Waits until the latest logbook has been tried, once more if it has already failed.
+pub fn finish() {
+  Saves.retry()
+  _ = save_ended.wait_until(() => Saves.due() is none)
+}

@@ -1,0 +1,190 @@
+// These tests run the real main several times on one simulated machine, as a player would.
+import extra/tui
+import server/scenarios { HostProcess, main_host, read_file_bytes, start_command, wait, write_file }
+import ./main
+
+with scenarios
+
+const usual_logbook = "/home/ann/.local/state/wading/logbook"
+const shortest_win = "wdddwddsdsddss"
+const guide_title = "THE GIANT GOES WADING"
+
+fn on_a_machine(settings: [Str] = ["HOME=/home/ann"], scene: fn()) {
+  scenarios.run(main.main, autostart: false, settings: settings, scene: scene)
+}
+
+fn launch(arguments: Str = "") -> HostProcess {
+  game = start_command(arguments, has_terminal: true)
+  wait(100ms)
+  game
+}
+
+// The screen a moment after these keys, with one space between its words.
+fn press(game: HostProcess, keys: Str = "") -> Text {
+  game.type_text(keys)
+  wait(100ms)
+  var pane = tui.Pane.new(80, 24, 0)
+  _ = pane.push(game.terminal_output().bytes)
+  pane.frame(0).text().words().list().join(" ")
+}
+
+fn expect_to_show(game: HostProcess, keys: Str, phrases: [Str]) {
+  screen = press(game, keys)
+  for phrase in phrases { expect screen.contains(phrase) }
+}
+
+fn new_game(arguments: Str = "") -> HostProcess {
+  game = launch(arguments)
+  expect_to_show(game, "", [guide_title])
+  expect_to_show(game, "\r", ["1. Wet Ankles Steps 0 (par 14) Voyages 0/10"])
+  game
+}
+
+fn quit(game: HostProcess, keys: Str = "") {
+  game.type_text(keys + "qy")
+  expect game.wait_for_exit(1s) == 0
+}
+
+fn expect_refusal(path: Str, reason: Str, arguments: Str = "") {
+  before = read_file_bytes(path)
+  game = launch(arguments)
+  expect game.exit_code() == 1 and read_file_bytes(path) == before
+  expect game.terminal_output().trim() == "wading: can't open the logbook {path}: {reason}"
+}
+
+test "a best outlasts longer wins, undo and quitting" {
+  on_a_machine(() => {
+    game = new_game()
+    expect_to_show(game, "ad" + shortest_win, ["best 16", "Voyages 1/10"])
+    expect_to_show(game, "r", ["Steps 0 ", "best 16", "Voyages 1/10"])
+    expect_to_show(game, shortest_win, ["14 beats 16"])
+    expect_to_show(game, "radad" + shortest_win, ["Delivered", "Steps 18 ", "best 14"])
+    quit(game, "u")
+    expect_to_show(launch(), "", ["Steps 17 ", "best 14", "Voyages 1/10"])
+  })
+}
+
+test "the next start opens where she left off, water and undo included" {
+  on_a_machine(() => {
+    quit(new_game(), ">>>ddsssdddww")
+    game = launch()
+    expect_to_show(game, "", [
+      "4. The Drowned Ford Steps 10 ",
+      "Dab Water 7540 barrels",
+      "-1.4 in",
+      "Salt Pan 400 barrels",
+      "+1.0 in",
+    ])
+
+    expect_to_show(game, "uuu", [
+      "Steps 7 ",
+      "Dab Water 7940 barrels",
+      "+1.0 in",
+      "Salt Pan 0 barrels",
+    ])
+  })
+}
+
+test "a kill, a closed terminal or a power cut loses nothing from a second before" {
+  on_a_machine(() => {
+    first = new_game()
+    first.type_text("wdddrdd")
+    wait(1s)
+    match each("kill", "hang up", "power") {
+      "kill" => first.signal(:kill)
+      "hang up" => first.signal(:hup)
+      else => main_host().power_loss()
+    }
+
+    wait(100ms)
+    game = launch()
+    expect_to_show(game, "", ["Steps 2 ", "+0.3 in"])
+    expect_to_show(game, "uu", ["Steps 0 "])
+    expect_to_show(game, "u", ["Steps 4 ", "+0.6 in"])
+  })
+}
+
+test "neither a warning nor a flood comes back" {
+  on_a_machine(() => {
+    first = new_game()
+    _ = press(first, "ddd")
+    wait(1s)
+    if each(false, true) { expect_to_show(first, "y", ["Eelwick is flooded"]) }
+    first.type_text("\x03")
+    expect first.wait_for_exit(1s) == 130
+
+    game = launch()
+    screen = press(game)
+    expect screen.contains("Steps 2 ") and screen.contains("+0.3 in")
+    expect not screen.contains("flood")
+    wait(1s)
+    expect press(game, "y").contains("Steps 2 ") and not press(game).contains("flood")
+  })
+}
+
+test "Ctrl-C keeps the steps that arrive with it" {
+  on_a_machine(() => {
+    game = new_game()
+    game.type_text("wddd\x03\x03")
+    expect game.wait_for_exit(1s) == 130
+    expect_to_show(launch(), "", ["Steps 4 "])
+  })
+}
+
+test "the guide opens by itself until it has once been closed" {
+  on_a_machine(() => {
+    quit(launch())
+    expect read_file_bytes(usual_logbook) is none
+    quit(new_game())
+    expect_to_show(launch(), "", ["1. Wet Ankles"])
+  })
+}
+
+test "the logbook goes where --logbook or XDG_STATE_HOME says, in folders that are made" {
+  (arguments, path) = each(("", "/state/wading/logbook"), ("--logbook /a/b/bo", "/a/b/bo"))
+  on_a_machine(["HOME=/home/ann", "XDG_STATE_HOME=/state"], () => {
+    quit(new_game(arguments), "dd")
+    expect read_file_bytes(path) is not none and read_file_bytes(usual_logbook) is none
+    expect_to_show(launch(arguments), "", ["Steps 2 "])
+  })
+}
+
+test "a second game on a logbook is refused, but one on another logbook plays beside the first" {
+  on_a_machine(() => {
+    first = new_game()
+    _ = press(first, "dd")
+    expect_refusal(usual_logbook, "another game is using it")
+
+    other = new_game("--logbook other")
+    first.type_text("w")
+    other.type_text("d")
+    quit(first)
+    quit(other)
+    expect_to_show(launch(), "", ["Steps 3 "])
+    expect_to_show(launch("--logbook other"), "", ["Steps 1 "])
+  })
+}
+
+test "of several games that start at once, just one plays" {
+  on_a_machine(() => {
+    games = List.filled_by(3, _ => start_command("", has_terminal: true))
+    wait(1s)
+    expect games.count(game => game.exit_code() == 1) == 2
+    expect games.count(game => game.exit_code() is none) == 1
+  })
+}
+
+test "a logbook that's cut short, empty or some other file is refused, and left as it was" {
+  on_a_machine(() => {
+    quit(new_game(), "dd")
+    whole = read_file_bytes(usual_logbook) else panic("nothing was saved")
+    for (contents, reason) in [
+      (whole[..whole.size / 2], "it's cut short or damaged"),
+      ("".bytes, "it's empty"),
+      ("hello".bytes, "it isn't a logbook"),
+    ] {
+      write_file(usual_logbook, contents)
+      expect_refusal(usual_logbook, reason)
+    }
+  })
+}
