@@ -5,4 +5,4 @@ limits src/main.stet
   may run nothing
   // --logbook can name a file in any folder, and its lock goes beside it, which no list can cover.
   may edit anything
-  only src/logbook_file may use files
+  only src/logbook_file, test/run may use files

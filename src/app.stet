@@ -26,8 +26,8 @@ pub type App {
   pub readonly notice: Notice? = none,
   // Whether the current voyage's warning has been on the screen. Until then it can't be confirmed.
   pub readonly is_warning_seen: Bool = false,
-  // Whether the question about quitting is up, in place of the game.
-  pub readonly is_asking_to_quit: Bool = false,
+  // Why some play is unsaved, while the question about quitting is up in place of the game.
+  pub readonly quit_question: Text? = none,
   // The voyage that's chosen in the list. This is none while the list is closed.
   pub readonly chosen: Size? = none,
   // This is none while the guide is closed.
@@ -55,7 +55,7 @@ pub type App {
 
   // So nothing floods while the question or the list is up, and afterward the warning has to be
   // seen again.
-  claim if @is_asking_to_quit or @chosen is not none { not @is_warning_seen }
+  claim if @quit_question is not none or @chosen is not none { not @is_warning_seen }
 
 pub fn App.new() -> App {
   App { attempts: voyages.all.map(voyage => Attempt.new(Sea.new(Chart.new(voyage.plan)))) }
@@ -96,9 +96,9 @@ pub fn App.has_unseen_warning(self) -> Bool {
 pub fn App.mark_warning_seen(edit self) {
   claim identical(@attempts, old @attempts) and @current == old @current
   claim @is_warning_seen
-    == (@attempts.get(@current)?.warning is not none and not @is_asking_to_quit and @chosen is none)
+    == (@attempts.get(@current)?.warning is not none and @quit_question is none and @chosen is none)
 
-  @is_warning_seen = @attempt().warning is not none and not @is_asking_to_quit and @chosen is none
+  @is_warning_seen = @attempt().warning is not none and @quit_question is none and @chosen is none
 }
 
 pub fn App.open_list(edit self) {
@@ -130,23 +130,23 @@ pub fn App.close_list(edit self) {
   @chosen = none
 }
 
-// Returns true if there's nothing to lose by quitting at once. Otherwise it puts up the question.
-pub fn App.try_to_quit(edit self) -> Bool {
-  claim result == every attempt in @attempts { not attempt.can_undo() }
+// Returns true if everything is saved. Otherwise it puts up the question, with the reason.
+pub fn App.try_to_quit(edit self, why_unsaved: Text?) -> Bool {
+  claim result == (why_unsaved is none)
   claim if not result {
-    identical(self, App { ..old self, is_asking_to_quit: true, is_warning_seen: false })
+    identical(self, App { ..old self, quit_question: why_unsaved, is_warning_seen: false })
   }
 
-  if not @attempts.any(attempt => attempt.can_undo()) { return true }
+  if why_unsaved is none { return true }
   @is_warning_seen = false
-  @is_asking_to_quit = true
+  @quit_question = why_unsaved
   false
 }
 
 pub fn App.keep_playing(edit self) {
-  claim identical(self, App { ..old self, is_asking_to_quit: false })
+  claim identical(self, App { ..old self, quit_question: none })
 
-  @is_asking_to_quit = false
+  @quit_question = none
 }
 
 // What each command has to do to the attempt on the screen.

@@ -143,13 +143,6 @@ pub fn Attempt.confirm(edit self) {
   }
 }
 
-pub fn Attempt.can_undo(self) -> Bool {
-  // There's nothing to undo just when an undo would leave it as it is.
-  claim result == not @is_undone(self)
-
-  @warning is not none or not @past.is_empty() or not @set_aside.is_empty()
-}
-
 // Whether the next thing for undo to take back is a restart.
 pub fn Attempt.is_just_restarted(self) -> Bool {
   @warning is none and @past.is_empty() and not @set_aside.is_empty()

@@ -53,10 +53,14 @@ table contents(page: GuidePage) -> Contents {
   :second => Contents { opening: about_par, start: 6, end: captions.size, key_help: "< first page" }
 }
 
-pub fn show(which: GuidePage, palette: ColorSupport) {
+// `status` draws one row.
+pub fn show(which: GuidePage, palette: ColorSupport, status: fn()) {
   page = contents(which)
   ui.label("THE GIANT GOES WADING", style: Style { color: :yellow, bold: true }, align: :center)
-  ui.column(height: :fixed(4), () => ui.text(page.opening))
+  ui.column(height: :fixed(4), () => {
+    ui.text(page.opening)
+    status()
+  })
 
   sea = Sea.new(Chart.new(samples))
   ui.canvas((edit frame) => {

@@ -29,9 +29,9 @@ fn run_on_screen(edit app: App) -> ui.Ending {
   (ending, received) = terminal.full_screen(time_to_stop, screen => with ScreenIo = screen.io() {
     ending = ui.run(
       edit app,
-      ui.Options { uses_mouse: false, uses_alt: false },
+      ui.Options { uses_mouse: false, uses_alt: false, redraw_on: saver.save_ended },
       (edit draft, edit provider) => with ui.View = edit provider {
-        view.show(edit draft, palette)
+        view.show(edit draft, palette, Saves.is_failing(), saver.finish)
 
         // Nothing changes under the guide, and a new player gets no logbook until it's closed.
         if draft.guide_page is none { Saves.offer(draft.logbook()) }
@@ -39,7 +39,7 @@ fn run_on_screen(edit app: App) -> ui.Ending {
     )
 
     // While the terminal is still taken over, a second Ctrl-C can't cut this short.
-    as_cleanup(saver.finish)
+    _ = as_cleanup(saver.finish)
     ending
   })
 
@@ -71,9 +71,9 @@ fn main() -> u8 {
     (none, none)
   }
 
-  progress = Progress.new(resumed.map(app => app.logbook()))
+  is_on_file = resumed is not none
   var app = resumed else App.new()
-  ending = with Saves = progress {
+  ending = with Saves = Progress.new(app.logbook(), is_on_file) {
     tasks.cancel_when_with(edit file, () => run_on_screen(edit app), saver.keep_saving) catch e {
       return io.report(1, "wading: can't use the terminal: {e}")
     }

@@ -44,7 +44,7 @@ test "a y in the same write as the step floods nothing, but one that answers the
   expect has_drawn("Eelwick is flooded") == answers
 }
 
-test "q asks first when there's something to lose, and y then quits" {
+test "q asks first when there's no home folder to save in, and y then quits" {
   run_as_written()
   for (time, typed) in [(1s, "\rdr>"), (2s, "q"), (3s, "q"), (4s, "d"), (5s, "q"), (6s, "y")] {
     Stdin.after(time, typed)
@@ -52,7 +52,7 @@ test "q asks first when there's something to lose, and y then quits" {
 
   started = Clock.monotonic()
   expect main() == 0 and Terminal.mode is :normal and Clock.monotonic() - started >= 6s
-  expect has_drawn("Your progress will be lost")
+  expect has_drawn("Your progress will be lost") and has_drawn("there's no home folder")
 }
 
 test "Ctrl-C quits at once, even at the question, and isn't a success" {

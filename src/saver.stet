@@ -7,9 +7,11 @@ import ./logbook_file { Clash, LogbookFile }
 const save_due = tasks.Notify.new()
 pub const save_ended = tasks.Notify.new()
 
-pub shared port Saves = Progress { offer, retry, due, record, problem }
+pub shared port Saves = Progress { offer, retry, due, record, is_failing, why_unsaved }
 
 pub type Progress {
+  // What the next start would give.
+  saved: Logbook,
   // This is none until there's a logbook.
   latest: Logbook?,
   // Whether `latest` is still to be tried.
@@ -18,7 +20,9 @@ pub type Progress {
   failure: Text? = none,
 }
 
-pub fn Progress.new(found: Logbook?) -> Progress { Progress { latest: found } }
+pub fn Progress.new(start: Logbook, is_on_file: Bool) -> Progress {
+  Progress { saved: start, latest: if is_on_file { start } else { none } }
+}
 
 // Has this saved, unless it's the same as the last one.
 pub fn Progress.offer(edit self, take logbook: Logbook) {
@@ -39,11 +43,16 @@ fn Progress.due(self) -> Logbook? {
 
 fn Progress.record(edit self, tried: Logbook, take failure: Text?) {
   @is_due = @latest != tried
+  if failure is none { @saved = tried }
   @failure = failure
   save_ended.wake_all()
 }
 
-pub fn Progress.problem(self) -> Text? { @failure }
+pub fn Progress.is_failing(self) -> Bool { @failure is not none }
+
+fn Progress.why_unsaved(self) -> Text? {
+  if @latest == @saved { none } else { @failure }
+}
 
 // Runs until it's canceled. Changes that come during a save are all kept by the next one.
 pub fn keep_saving(edit file: LogbookFile?) {
@@ -65,8 +74,10 @@ fn try_to_save(edit place: LogbookFile?, logbook: Logbook) -> Text? {
   none
 }
 
-// Waits until the latest logbook has been tried, once more if it has already failed.
-pub fn finish() {
+// Waits until the latest logbook has been tried, once more if it has already failed. If some play
+// is still unsaved, it returns the reason.
+pub fn finish() -> Text? {
   Saves.retry()
   _ = save_ended.wait_until(() => Saves.due() is none)
+  Saves.why_unsaved()
 }

@@ -1,4 +1,6 @@
 // These tests run the real main several times on one simulated machine, as a player would.
+import file_details
+import io
 import extra/tui
 import server/scenarios { HostProcess, main_host, read_file_bytes, start_command, wait, write_file }
 import ./main
@@ -41,7 +43,7 @@ fn new_game(arguments: Str = "") -> HostProcess {
 }
 
 fn quit(game: HostProcess, keys: Str = "") {
-  game.type_text(keys + "qy")
+  game.type_text(keys + "q")
   expect game.wait_for_exit(1s) == 0
 }
 
@@ -186,5 +188,64 @@ test "a logbook that's cut short, empty or some other file is refused, and left 
       write_file(usual_logbook, contents)
       expect_refusal(usual_logbook, reason)
     }
+  })
+}
+
+fn set_books_mode(mode: Int) {
+  main_host().run_function(() => {
+    io.make_folders("books") catch e { panic("{e}") }
+    file_details.chmod("books", mode) catch e { panic("{e}") }
+  })
+}
+
+test "play goes on in a folder that can't be written, and is saved once it can be" {
+  on_a_machine(() => {
+    set_books_mode(0o555)
+    game = new_game("--logbook books/ann")
+    expect_to_show(game, "d", ["Steps 1 ", "Not saved"])
+    expect_to_show(game, "q", ["Quit?", "books/ann", "access is denied"])
+    expect_to_show(game, "n", ["Steps 1 ", "Not saved"])
+
+    // The game tries again at a change, on q and on Ctrl-C.
+    set_books_mode(0o755)
+    (keys, steps) = each(("d", 2), ("q", 1), ("\x03", 1))
+    if keys == "d" { expect not press(game, "d").contains("Not saved") }
+    game.type_text(if keys == "d" { "q" } else { keys })
+    expect game.wait_for_exit(1s) == if keys == "\x03" { 130 } else { 0 }
+    expect_to_show(launch("--logbook books/ann"), "", ["Steps {steps} "])
+  })
+}
+
+test "y at the question quits, after one more try" {
+  on_a_machine(() => {
+    game = new_game()
+    main_host().set_disk_fault(each(:full, :error))
+    expect_to_show(game, "ddq", ["Quit?", "Not saved: "])
+    main_host().set_disk_fault(:ok)
+    game.type_text("y")
+    expect game.wait_for_exit(1s) == 0
+    expect_to_show(launch(), "", ["Steps 2 "])
+  })
+}
+
+test "q doesn't ask if saves fail but there's no play to lose" {
+  on_a_machine(() => {
+    set_books_mode(0o555)
+    quit(new_game("--logbook books/ann"), each("", "du", "h"))
+  })
+}
+
+test "whatever fails during play, the logbook opens at a position that she was in" {
+  on_a_machine(() => {
+    quit(new_game(), shortest_win + "r")
+    simulate(() => {
+      game = launch()
+      for key in ["d", "d", "\x03"] { _ = press(game, key) }
+      _ = game.wait_for_exit(1m)
+    })
+
+    screen = press(launch())
+    expect screen.contains("best 14")
+    expect ["Steps 0 ", "Steps 1 ", "Steps 2 "].any(steps => screen.contains(steps))
   })
 }

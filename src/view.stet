@@ -50,14 +50,21 @@ fn is_pressed(key: Key) -> Bool {
 }
 
 // This runs again after every key or timer, so it changes the state only inside a handler.
-pub fn show(edit app: App, palette: ColorSupport) {
-  read_quit_keys(edit app)
+// `finish_saving` is called before quitting, and returns the reason if some play is still unsaved.
+pub fn show(
+  edit app: App,
+  palette: ColorSupport,
+  is_save_failing: Bool,
+  finish_saving: fn() -> Text?,
+) {
+  read_quit_keys(edit app, finish_saving)
   ui.with_size((columns, rows) => {
-    if app.is_asking_to_quit { return quit_question() }
+    if app.quit_question is some(reason) { return quit_question(reason) }
 
     // The game waits, since a warning that's cut off could be confirmed unseen.
     if columns < min_columns or rows < min_rows {
-      return ui.text("The giant needs more room: {min_columns} columns and {min_rows} rows.")
+      ui.text("The giant needs more room: {min_columns} columns and {min_rows} rows.")
+      return save_status(is_save_failing)
     }
 
     if app.guide_page is not none {
@@ -72,11 +79,11 @@ pub fn show(edit app: App, palette: ColorSupport) {
       ui.spacer()
       ui.column(width: :fixed(min_columns), height: :fixed(min_rows), () => {
         if app.guide_page is some(page) {
-          guide.show(page, palette)
+          guide.show(page, palette, () => save_status(is_save_failing))
         } else if app.chosen is some(chosen) {
-          voyage_list.show(app.attempts, chosen)
+          voyage_list.show(app.attempts, chosen, () => save_status(is_save_failing))
         } else {
-          play_screen(app, palette)
+          play_screen(app, palette, is_save_failing)
         }
       })
 
@@ -85,9 +92,13 @@ pub fn show(edit app: App, palette: ColorSupport) {
   })
 }
 
-fn read_quit_keys(edit app: App) {
-  if not app.is_asking_to_quit {
-    if is_pressed(:char('q')) and app.try_to_quit() { ui.quit() }
+fn save_status(is_failing: Bool) {
+  ui.label(if is_failing { "Not saved" } else { "" }, style: alarm, align: :right)
+}
+
+fn read_quit_keys(edit app: App, finish_saving: fn() -> Text?) {
+  if app.quit_question is none {
+    if is_pressed(:char('q')) and app.try_to_quit(finish_saving()) { ui.quit() }
     return
   }
 
@@ -105,10 +116,11 @@ fn read_quit_keys(edit app: App) {
 }
 
 // This wraps, since it's also asked on a screen that's too small for the game.
-fn quit_question() {
+fn quit_question(reason: Str) {
   ui.spacer()
   ui.text("Your progress will be lost. Quit?", style: alarm, align: :center)
   ui.text("y quits. Another key returns to the game.", align: :center)
+  ui.text("Not saved: {reason}", style: advice, align: :center)
   ui.spacer()
 }
 
@@ -160,10 +172,13 @@ fn read_keys(edit app: App) {
   }
 }
 
-fn play_screen(app: App, palette: ColorSupport) {
+fn play_screen(app: App, palette: ColorSupport, is_save_failing: Bool) {
   attempt = app.attempt()
   heading(app)
-  ui.column(height: :fixed(3), () => ui.text(app.voyage().story))
+  ui.column(height: :fixed(3), () => {
+    ui.text(app.voyage().story)
+    save_status(is_save_failing)
+  })
 
   ui.row(height: :fill, gap: 1, () => {
     map(attempt, palette)

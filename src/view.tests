@@ -9,8 +9,11 @@ const right = "\x1b[C"
 const into_the_deep = "ddd|"
 const shortest_win = "wdddwddsdsddss"
 
-fn render(edit session: ui.Session, edit app: App) -> Frame {
-  session.render((edit provider) => with ui.View = edit provider { show(edit app, :true_color) })
+// The save at a q always fails here, so that it asks. sittings.tests has the real saves.
+fn render(edit session: ui.Session, edit app: App, is_save_failing: Bool = false) -> Frame {
+  session.render((edit provider) => with ui.View = edit provider {
+    show(edit app, :true_color, is_save_failing, () => "the disk is full")
+  })
 }
 
 // Each timer fires as it falls due, as it does while the real game waits for a key.
@@ -529,19 +532,36 @@ fn quits(edit app: App, typed: Str, size: (Int, Int) = (80, 24)) -> Bool {
   session.has_quit()
 }
 
-test "q quits at once if there's nothing to undo" {
-  var app = App.new()
-  _ = play(edit app, each("", "\r", "\rdu", "\rdruu", "\rrr", "\rh>a"))
-  expect quits(edit app, each("q", "Q"), each((80, 24), (40, 10)))
+test "q quits at once if everything is saved" {
+  var app = App.new(), session = ui.Session.new(each((80, 24), (40, 10)))
+  _ = play(edit app, each("", "\r", "\rdu", "\rdruu", "\rrr", "\rh>a", "\rdr>", "\rddd", "\rdl"))
+  session.send_keys(each("q", "Q"))
+  _ = session.render((edit provider) => with ui.View = edit provider {
+    show(edit app, :true_color, false, () => none)
+  })
+
+  expect session.has_quit()
 }
 
-test "q asks if any voyage has something to undo, even on the guide or too small a screen" {
+test "every screen has room to say Not saved, and nothing else moves" {
+  var app = past_the_guide()
+  _ = play(edit app, ">".repeat(each(0..10)) + each("", "l", "?", "?>"))
+  size = each((80, 24), (40, 10))
+  var session = ui.Session.new(size)
+  lines = render(edit session, edit app, is_save_failing: true).text().lines()
+  expect lines.count(line => line.trim() == "Not saved") == 1
+  expect lines.map(line => if line.contains("Not saved") { "" } else { line }).join("\n").trim_end()
+    == play(edit app, "", size).trim_end()
+}
+
+test "q asks if something is unsaved, and says why, even on the guide or too small a screen" {
   var app = past_the_guide()
   _ = play(edit app, each("d", "dr>", "d?", "dl", shortest_win, into_the_deep, into_the_deep + "y"))
   attempts = copy app.attempts
   size = each((80, 24), (40, 10))
   expect not quits(edit app, each("q", "qq", "QQQ"), size)
-  expect play(edit app, "", size).contains(question)
+  screen = play(edit app, "", size)
+  expect screen.contains(question) and screen.contains("Not saved: the disk is full")
   expect quits(edit app, each("y", "Y", "yy"), size) and app.attempts == attempts
 }
 

@@ -4,9 +4,10 @@ import extra/tui { Style }
 import ./attempt { Attempt }
 import ./voyages
 
-pub fn show(attempts: [Attempt], chosen: Size) {
+// `status` draws one row.
+pub fn show(attempts: [Attempt], chosen: Size, status: fn()) {
   ui.label("THE LOGBOOK", style: Style { color: :yellow, bold: true }, align: :center)
-  ui.label("")
+  status()
   for index, attempt in attempts {
     if index == chosen {
       ui.label(" > {row(index, attempt)}", style: Style { color: :yellow, bold: true })
