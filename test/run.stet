@@ -1,28 +1,20 @@
 // Types into the built program, PROGRAM, on a terminal of its own, and checks what it draws.
 import exec
 import io
-import net
 import settings
 import tasks
 import extra/tui
 
-// Plays the program's output on `screen`, which is a terminal emulator, until that shows `text`.
-fn wait_for(terminal: net.Conn, edit screen: tui.Pane, text: Str) {
-  // The ripples never stop, so the limit has to cover the whole wait.
-  deadline = Clock.monotonic() + 30s
-  while not screen.frame(0).text().contains(text) {
-    output = tasks.limit_waits(deadline - Clock.monotonic(), () => terminal.next()) catch _ { none }
-    _ = screen.push(output else panic("it didn't show {text}, but {screen.frame(0).text()}"))
-  }
-}
+// `screen` is a terminal emulator.
+type Game { child: exec.Child, screen: tui.Pane }
 
-fn main() {
-  // With a file where the logbook's folder should be, saves fail, even for root. So q asks.
-  io.save("state", "")
+// The logbook goes in the folder `state`.
+fn Game.new() -> Game {
   program = settings.program("PROGRAM") else panic("PROGRAM isn't set")
   options = exec.Start {
     input: :terminal,
     output: :terminal,
+    error: :terminal,
     settings: [exec.EnvVar { name: "XDG_STATE_HOME", value: "state" }],
     rows: 24,
     columns: 80,
@@ -30,45 +22,132 @@ fn main() {
   }
 
   :started(child) = exec.start(program, options) else panic("it didn't start")
-  terminal = Exec.stream(child, :input) else panic("it has no terminal")
-  var screen = tui.Pane.new(80, 24, 0)
-  wait_for(terminal, edit screen, "THE GIANT GOES WADING")
-  terminal.add("\r".bytes)
-  wait_for(terminal, edit screen, "Wet Ankles")
+  Game { child, screen: tui.Pane.new(80, 24, 0) }
+}
+
+fn Game.press(self, keys: Str) {
+  terminal = Exec.stream(@child, :input) else panic("it has no terminal")
+  terminal.add(keys.bytes)
+}
+
+// Returns none once the program has closed its terminal.
+fn Game.next_output(self, timeout: Duration) -> List<u8>? {
+  terminal = Exec.stream(@child, :input) else panic("it has no terminal")
+  tasks.limit_waits(timeout, () => terminal.next())
+}
+
+// Plays the program's output on the screen until that shows `text`.
+fn Game.wait_for(edit self, text: Str) {
+  // The ripples never stop, so the limit has to cover the whole wait.
+  deadline = Clock.monotonic() + 30s
+  while not @screen.frame(0).text().contains(text) {
+    output = @next_output(deadline - Clock.monotonic()) catch _ { none }
+    _ = @screen.push(output else panic("it didn't show {text}, but {@screen.frame(0).text()}"))
+  }
+}
+
+fn Game.expect_exit(self, status: Int) {
+  // Read to the end, since it can't end while the terminal's buffer is full.
+  while @next_output(10s) is not none {}
+  if not (exec.wait_for_end(@child) is :exited(code) and code == status) {
+    panic("it didn't exit with {status}")
+  }
+}
+
+fn play_without_saving() {
+  // With a file where the logbook's folder should be, saves fail, even for root. So q asks.
+  io.save("state", "")
+  var game = Game.new()
+  game.wait_for("THE GIANT GOES WADING")
+  game.press("\r")
+  game.wait_for("Wet Ankles")
 
   // This y arrives before the warning is drawn, so it doesn't count.
-  terminal.add("dddy".bytes)
-  wait_for(terminal, edit screen, "That step would flood Eelwick")
-  wait_for(terminal, edit screen, "y flood it")
-  terminal.add("y".bytes)
-  wait_for(terminal, edit screen, "Eelwick is flooded")
-  terminal.add("rwdddwddsdsddss".bytes)
-  wait_for(terminal, edit screen, "Delivered")
+  game.press("dddy")
+  game.wait_for("That step would flood Eelwick")
+  game.wait_for("y flood it")
+  game.press("y")
+  game.wait_for("Eelwick is flooded")
+  game.press("rwdddwddsdsddss")
+  game.wait_for("Delivered")
 
   // The search for a hint holds up the warning, and this y is typed in the meantime.
-  terminal.add("rdd<h>d".bytes)
+  game.press("rdd<h>d")
   _ = tasks.sleep(50ms)
-  terminal.add("y".bytes)
-  wait_for(terminal, edit screen, "y flood it")
-  terminal.add("n".bytes)
-  wait_for(terminal, edit screen, "Steps 2 (par 14, best 14)")
+  game.press("y")
+  game.wait_for("y flood it")
+  game.press("n")
+  game.wait_for("Steps 2 (par 14, best 14)")
 
   // The n answers the question about quitting, and the y comes too soon for the warning.
-  terminal.add("d".bytes)
-  wait_for(terminal, edit screen, "y flood it")
-  terminal.add("q".bytes)
-  wait_for(terminal, edit screen, "Your progress will be lost")
-  terminal.add("ny".bytes)
-  wait_for(terminal, edit screen, "y flood it")
-  terminal.add("ru".bytes)
-  wait_for(terminal, edit screen, "The restart is undone")
+  game.press("d")
+  game.wait_for("y flood it")
+  game.press("q")
+  game.wait_for("Your progress will be lost")
+  game.press("ny")
+  game.wait_for("y flood it")
+  game.press("ru")
+  game.wait_for("The restart is undone")
 
   // The last voyage has the most positions, so its hint is the slowest.
-  terminal.add("<h".bytes)
-  wait_for(terminal, edit screen, "She could finish in 42 steps")
-  terminal.add("qy".bytes)
+  game.press("<h")
+  game.wait_for("She could finish in 42 steps")
+  game.press("qy")
+  game.expect_exit(0)
+  io.remove("state")
+}
 
-  // Read to the end, since it can't end while the terminal's buffer is full.
-  while tasks.limit_waits(10s, () => terminal.next()) is not none {}
-  if not exec.wait_for_end(child) is :exited(0) { panic("it didn't end cleanly") }
+// A second game is refused while the first runs, and isn't once that has been killed.
+fn kill_and_come_back() {
+  var first = Game.new()
+  first.wait_for("THE GIANT GOES WADING")
+  first.press("\rwdddrdd")
+  first.wait_for("Steps 2 ")
+
+  var second = Game.new()
+  second.wait_for("another game is using it")
+  second.expect_exit(1)
+
+  _ = tasks.sleep(1s)
+  _ = exec.stop(first.child, :kill, 10s)
+  var next = Game.new()
+  next.wait_for("Steps 2 ")
+  next.press("uuu")
+  next.wait_for("Steps 4 ")
+  next.press("rq")
+  next.expect_exit(0)
+}
+
+fn come_back_to_ten_thousand_steps() {
+  var first = Game.new()
+  first.wait_for("Steps 0 ")
+  for hundreds in 1..=100 {
+    first.press("ad".repeat(50))
+    first.wait_for("Steps {hundreds * 100} ")
+  }
+
+  first.press("q")
+  first.expect_exit(0)
+
+  started = Clock.monotonic()
+  var game = Game.new()
+  game.wait_for("Steps 10000 ")
+  opened = Clock.monotonic()
+  if opened - started > 1s { panic("it took {opened - started} to start") }
+
+  // A key that's held down repeats about 30 times a second.
+  for steps in reverse 9970..10_000 {
+    game.press("u")
+    game.wait_for("Steps {steps} ")
+  }
+
+  if Clock.monotonic() - opened > 1s { panic("30 keys took {Clock.monotonic() - opened}") }
+  game.press("\x03")
+  game.expect_exit(130)
+}
+
+fn main() {
+  play_without_saving()
+  kill_and_come_back()
+  come_back_to_ten_thousand_steps()
 }
