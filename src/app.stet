@@ -45,6 +45,11 @@ pub type App {
     }
   }
 
+  // A best only ever falls, and only by a win with every doorstep dry.
+  claim every method {
+    every i in 0..@attempts.size { @attempts[i].has_best_as_good_as((old @attempts)[i]) }
+  }
+
   // Seeing one warning doesn't count for any other.
   claim if @is_warning_seen { @attempts.get(@current)?.warning is not none }
   claim every method except [mark_warning_seen] {
@@ -57,12 +62,23 @@ pub type App {
   // seen again.
   claim if @quit_question is not none or @chosen is not none { not @is_warning_seen }
 
+fn first_sea(voyage: Voyage) -> Sea { Sea.new(Chart.new(voyage.plan)) }
+
 pub fn App.new() -> App {
-  App { attempts: voyages.all.map(voyage => Attempt.new(Sea.new(Chart.new(voyage.plan)))) }
+  App { attempts: voyages.all.map(voyage => Attempt.new(first_sea(voyage))) }
 }
 
 // The game as a logbook left it. A voyage that has been added since then is at its start.
 pub fn App.from_logbook(logbook: Logbook) -> App {
+  // Whatever it holds, no village is flooded, and no water, stone or barge is made or lost.
+  claim if succeeds {
+    result.attempts.size == voyages.all.size and every i, attempt in result.attempts {
+      (i >= logbook.entries.size or attempt.sea.are_doorsteps_dry())
+        and attempt.warning is none
+        and attempt.sea.has_same_stock(first_sea(voyages.all[i]))
+    }
+  }
+
   var attempts = App.new().attempts
   if logbook.current >= attempts.size or logbook.entries.size > attempts.size {
     fail Flaw.no_voyage

@@ -13,6 +13,26 @@ pub data Step { from: Sea, direction: Direction }
 // The steps of one try, and the sea that they led to.
 pub data Track { past: List<Step>, sea: Sea }
 
+// Whether the rules allow this step, before any win or flood, and it gives just that sea.
+spec fn Step.leads_to(self, next: Sea) -> Bool {
+  @from.are_doorsteps_dry()
+    and not @from.is_every_mill_supplied()
+    and (identical(next, @from.after_step(@direction)) catch _ { false })
+}
+
+// The sea after the first `count` of the steps that led to `last`.
+spec fn sea_after(count: Int, past: [Step], last: Sea) -> Sea { past.get(count)?.from else last }
+
+// Whether these steps lead one to the next, from `start` to `last`.
+spec fn is_path(start: Sea, past: [Step], last: Sea) -> Bool {
+  identical(sea_after(0, past, last), start)
+    and every i in 0..past.size { past[i].leads_to(sea_after(i + 1, past, last)) }
+}
+
+spec fn Track.is_dry_path_from(self, start: Sea) -> Bool {
+  is_path(start, @past, @sea) and @sea.are_doorsteps_dry()
+}
+
 pub type Attempt {
   pub readonly sea: Sea,
   // The steps since the start or the last restart.
@@ -38,12 +58,26 @@ pub type Attempt {
   claim if @warning is some(warning) { warning.sea.has_same_stock(@sea) }
   claim every method { @sea.has_same_stock(old @sea) }
 
-  // Nothing but a step changes the best.
+  // Every position is one that steps reach from the start, and the best is a dry win.
+  claim is_path(@start(), @past, @sea)
+  claim every track in @set_aside { track.is_dry_path_from(@start()) }
+  claim if @best is some(best) {
+    best.is_dry_path_from(@start()) and best.sea.is_every_mill_supplied()
+  }
+  claim if @warning is some(warning) {
+    Step { from: @sea, direction: warning.direction }.leads_to(warning.sea)
+  }
+  claim every method { identical(@start(), (old self).start()) }
+
+  // A best only ever falls, and only by a step that wins.
+  claim every method { @has_best_as_good_as(old self) }
   claim every method except [step] { identical(@best, old @best) }
 
 pub type Outcome = underway | won | flooded
 
 pub fn Attempt.new(take sea: Sea) -> Attempt { Attempt { sea } }
+
+pub spec fn Attempt.start(self) -> Sea { sea_after(0, @past, @sea) }
 
 pub fn Attempt.outcome(self) -> Outcome {
   claim (result is :won) == (@sea.are_doorsteps_dry() and @sea.is_every_mill_supplied())
@@ -54,6 +88,16 @@ pub fn Attempt.outcome(self) -> Outcome {
 }
 
 pub fn Attempt.best_steps(self) -> Size? { @best?.past.size }
+
+// Whether this has the best that `before` had, or has just been won in fewer steps.
+pub spec fn Attempt.has_best_as_good_as(self, before: Attempt) -> Bool {
+  identical(@best, before.best)
+    or (@best is some(best)
+      and best.past.size == @past.size
+      and @sea.are_doorsteps_dry()
+      and @sea.is_every_mill_supplied()
+      and if before.best is some(earlier) { best.past.size < earlier.past.size })
+}
 
 // The sea to draw, which is the result of the step in question if there is one.
 pub fn Attempt.shown(self) -> read Sea {
@@ -107,12 +151,8 @@ pub fn Attempt.step(edit self, direction: Direction) {
     identical(@past, old @past + [Step { from: old @sea, direction }])
   }
 
-  // A win becomes the best just when it's shorter than any before.
-  claim if succeeds and @outcome() is :won and (old self).is_beaten_by(@past.size) {
-    @best is some(best) and identical(best.past, @past) and identical(best.sea, @sea)
-  } else {
-    identical(@best, old @best)
-  }
+  // No win is missed.
+  claim if @sea.is_every_mill_supplied() { @best is some(best) and best.past.size <= @past.size }
 
   next = @sea.after_step(direction)
   if next.flooded().is_empty() {
@@ -241,6 +281,14 @@ pub fn Attempt.entry(self) -> Entry {
 
 // Walks a route again. Returns none if a step is refused, floods a village or follows a win.
 fn retrace(start: Sea, route: [Direction]) -> Track? {
+  claim if result is some(track) {
+    track.is_dry_path_from(start)
+      and route_of(track.past) == route
+      and track.sea.has_same_stock(start)
+      and every step in track.past { step.from.has_same_stock(start) }
+  }
+
+  if not start.flooded().is_empty() { return none }
   var track = Track { past: [], sea: start }
   for direction in route {
     if track.sea.mills_waiting() == 0 { return none }
@@ -253,6 +301,14 @@ fn retrace(start: Sea, route: [Direction]) -> Track? {
 }
 
 pub fn Attempt.from_entry(start: Sea, entry: Entry) -> Attempt {
+  // Whatever the entry holds, no village is flooded, and nothing is made or lost.
+  claim if succeeds {
+    result.sea.are_doorsteps_dry()
+      and result.warning is none
+      and result.sea.has_same_stock(start)
+      and identical(result.start(), start)
+  }
+
   Track { past, sea } = retrace(start, entry.route) else fail Flaw.unreachable
   var set_aside = List<Track>()
   for route in entry.set_aside {
