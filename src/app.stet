@@ -45,6 +45,10 @@ pub type App {
     }
   }
 
+  claim @attempts.size == voyages.all.size and @current < @attempts.size
+  claim if @chosen is some(chosen) { chosen < @attempts.size }
+  claim every i, attempt in @attempts { identical(attempt.start(), first_sea(voyages.all[i])) }
+
   // A best only ever falls, and only by a win with every doorstep dry.
   claim every method {
     every i in 0..@attempts.size { @attempts[i].has_best_as_good_as((old @attempts)[i]) }
@@ -65,11 +69,22 @@ pub type App {
 fn first_sea(voyage: Voyage) -> Sea { Sea.new(Chart.new(voyage.plan)) }
 
 pub fn App.new() -> App {
+  claim every attempt in result.attempts { attempt.past.is_empty() and attempt.warning is none }
+
   App { attempts: voyages.all.map(voyage => Attempt.new(first_sea(voyage))) }
 }
 
+spec fn App.is_kept_in(self, logbook: Logbook) -> Bool {
+  logbook.current == @current
+    and logbook.entries.size == @attempts.size
+    and every i, attempt in @attempts { attempt.is_kept_in(logbook.entries[i], attempt.start()) }
+}
+
+fn no_source() -> ProofOnly<App?> { proof_only(none) }
+
 // The game as a logbook left it. A voyage that has been added since then is at its start.
-pub fn App.from_logbook(logbook: Logbook) -> App {
+// `source` lets a proof name the game that the logbook was made from.
+pub fn App.from_logbook(logbook: Logbook, source: ProofOnly<App?> = no_source()) -> App {
   // Whatever it holds, no village is flooded, and no water, stone or barge is made or lost.
   claim if succeeds {
     result.attempts.size == voyages.all.size and every i, attempt in result.attempts {
@@ -79,13 +94,34 @@ pub fn App.from_logbook(logbook: Logbook) -> App {
     }
   }
 
+  claim if source is some(saved) and saved.is_kept_in(logbook) {
+    succeeds
+      and result.current == saved.current
+      and every i, attempt in saved.attempts { result.attempts[i].is_resumed_from(attempt) }
+  }
+
   var attempts = App.new().attempts
+  spec fresh = attempts
   if logbook.current >= attempts.size or logbook.entries.size > attempts.size {
     fail Flaw.no_voyage
   }
 
   for index, entry in logbook.entries {
-    attempts[index] = Attempt.from_entry(attempts[index].sea, entry)
+    invariant attempts.size == fresh.size
+    invariant every i in index..attempts.size { identical(attempts[i], fresh[i]) }
+    invariant every i in 0..index {
+      attempts[i].sea.are_doorsteps_dry()
+        and attempts[i].warning is none
+        and attempts[i].sea.has_same_stock(fresh[i].sea)
+        and identical(attempts[i].start(), fresh[i].sea)
+    }
+
+    invariant if source is some(saved) and saved.is_kept_in(logbook) {
+      every i in 0..index { attempts[i].is_resumed_from(saved.attempts[i]) }
+    }
+
+    attempts[index] =
+      Attempt.from_entry(attempts[index].sea, entry, proof_only(source?.attempts.get(index)))
   }
 
   App { attempts, current: logbook.current, guide_page: none }
@@ -265,4 +301,20 @@ fn App.ignores(self, command: Command) -> Bool {
     :hint => @notice is some(:hint(_)) or @attempt().warning is not none
     :undo | :restart | :next_voyage | :previous_voyage => false
   }
+}
+
+// Quitting loses nothing: a logbook's bytes give back the current voyage, and every voyage as it
+// stood before any warning or flood.
+pub fn survives_quitting(app: App) -> ProofOnly<Bool> {
+  proved require every attempt in app.attempts { attempt.start().are_doorsteps_dry() }
+
+  claim succeeds and result
+
+  read_back = logbook.decode(logbook.encode(app.logbook()))
+  prove app.is_kept_in(read_back)
+  back = App.from_logbook(read_back, proof_only(some(app)))
+  proof_only(
+    back.current == app.current
+      and every i, attempt in app.attempts { back.attempts[i].is_resumed_from(attempt) },
+  )
 }
