@@ -107,7 +107,6 @@ pub fn App.from_logbook(logbook: Logbook, source: ProofOnly<App?> = no_source())
   }
 
   for index, entry in logbook.entries {
-    invariant attempts.size == fresh.size
     invariant every i in index..attempts.size { identical(attempts[i], fresh[i]) }
     invariant every i in 0..index {
       attempts[i].sea.are_doorsteps_dry()
