@@ -1,13 +1,13 @@
 # Notes
 
 ## Open questions about the spec
-- What if the logbook's folder can't even be looked into? The ticket refuses a logbook that can't be read, but starts in a place that can't be written. The game can't tell whether a logbook is there, so it refuses.
+- Should `x` redo a flood that was undone? Rule 12 says so, but rule 4 forbids it, and rule 4 is kept. `x` brings back that step's warning, and `y` then gives back the flood exactly.
 
 ## Rules that must always hold
 1. No water is ever made or lost. It's counted in whole barrels.
 2. Water crosses a ridge only when it has risen above it, and then it does cross.
 3. Only the part of the giant or a stone that's under water raises the level.
-4. Only confirming a warning that I've seen floods a village, and what I confirm is what I get. No undo, restart or answer about quitting ever does.
+4. Only confirming a warning that I've seen floods a village, and what I confirm is what I get. No undo, redo, restart or answer about quitting ever does.
 5. No millstone or barge ever vanishes or doubles.
 6. Undo puts everything back as it was, water included.
 7. Every voyage can be finished with every doorstep dry, and none counts as finished otherwise.
@@ -15,6 +15,8 @@
 9. Quitting and starting again gives back every best and every dry position exactly, water and undo included.
 10. A best only ever falls, and only by a win with every doorstep dry.
 11. Whatever a logbook holds, opening it never floods a village, or makes or loses water, a stone or a barge.
+12. Redo gives back exactly what undo took away, water included. A flood comes back only as its warning, because of rule 4.
+13. Redo never changes a best, or another voyage.
 
 ## Other rules
 - Levels are counted in tenths of an inch, and a barrel only runs to where it would lie lower. So two basins that are joined over a ridge can differ by a tenth.
@@ -37,6 +39,12 @@
 - At Steps 0, `u` takes back the last restart, and the message line says so. More presses go on back through that attempt, and through earlier restarts.
 - Undoing a restart never brings back a warning or a flood. It gives the dry position just before that step.
 - `r` at Steps 0 adds nothing to undo.
+- `x` puts back the last step or restart that undo took away. More presses go on forward, as far as the place where the undoing began, and undo can take each one back again.
+- Each voyage has its own redo. Taking a new step empties it, even the same step, and so does a restart after Steps 0. Nothing else does. A step that would flood is only taken once it's confirmed.
+- Turning down a warning adds nothing to redo, even by `u`. While a warning is up, `x` does nothing, so holding it down is harmless.
+- With nothing to redo, `x` changes nothing. The message line says "Nothing to redo.", unless it has a warning, a flood or a win to show.
+- A redone step gives its usual news, and a redone restart says "The restart is redone." A redone win shows as a win, but isn't a new best.
+- The bottom line offers `x` just when it would put something back.
 - Steps counts only the steps since the start or the restart, and par is judged by that.
 - `q` tries to save, and asks first only if some play is still unsaved, giving the reason. It does so even on the guide, the list or a terminal that's too small. `y` then quits with status 0, and another `q` does nothing. Any other key only returns to the game, even Ctrl-Z or Ctrl-L. Ctrl-C always quits at once.
 - `n` only means no, so it does nothing unless there's a question.
@@ -45,8 +53,10 @@
 - The guide always opens at its first page. The left and right arrows turn its pages too.
 - The guide opens by itself only when there's no logbook. One is first written when the guide is closed.
 - A warning or a flood isn't saved. That voyage opens at the dry position just before that step.
+- What has been redone is saved like any other play. What's still waiting to be redone isn't saved.
 - Closing the terminal or killing the game, even during a save, loses at most the last second's play.
 - With 10,000 steps to undo, starting takes under a second and the keys don't lag.
 - After a save fails, play goes on, and the screen says "Not saved" until one succeeds. The game tries again at each change and on quitting. It starts even if there's no place that it can write.
 - A logbook is refused if it can't be read, is empty, cut short or some other file, holds a position that dry steps can't reach or a best that no dry route gives, or is in use by another game. The game prints one line with the path and what's wrong, exits with status 1, and leaves the file untouched.
+- A logbook is also refused if its folder can't be looked into, since the game can't tell whether one is there.
 - A game that can't write to the logbook's folder may be unable to mark it as in use, so a second one can start. Neither then saves over what the other has written, and nor does a game whose logbook is replaced while it runs. It says "Not saved".
