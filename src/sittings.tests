@@ -198,6 +198,14 @@ fn set_books_mode(mode: Int) {
   })
 }
 
+test "the game doesn't start if the logbook's folder can't be looked into" {
+  on_a_machine(() => {
+    if each(false, true) { quit(new_game("--logbook books/ann"), "dd") }
+    set_books_mode(0)
+    expect_refusal("books/ann", "access is denied", "--logbook books/ann")
+  })
+}
+
 test "play goes on in a folder that can't be written, and is saved once it can be" {
   on_a_machine(() => {
     set_books_mode(0o555)
