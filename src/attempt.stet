@@ -1,5 +1,5 @@
 // One try at a voyage: the steps taken so far, a step that's waiting to be confirmed, the earlier
-// tries that undo can go back to, and the best win.
+// tries that undo can go back to, what redo can put back, and the best win.
 import ./chart { Direction }
 import ./logbook { Entry, Flaw, Route }
 import ./sea { Sea }
@@ -33,12 +33,19 @@ spec fn Track.is_dry_path_from(self, start: Sea) -> Bool {
   is_path(start, @past, @sea) and @sea.are_doorsteps_dry()
 }
 
+pub type Move = step(Direction) | restart
+
+// A move that undo took back, with the sea that it had led to.
+pub data Undone { move: Move, sea: Sea }
+
 pub type Attempt {
   pub readonly sea: Sea,
   // The steps since the start or the last restart.
   pub readonly past: List<Step> = [],
   // For each restart, the dry part of the try that it ended.
   pub readonly set_aside: List<Track> = [],
+  // What redo can put back, beginning with the last of these.
+  pub readonly undone: List<Undone> = [],
   pub readonly warning: Warning? = none,
   // The shortest win so far.
   pub readonly best: Frozen<Track>? = none,
@@ -156,6 +163,7 @@ pub fn Attempt.step(edit self, direction: Direction) {
 
   next = @sea.after_step(direction)
   if next.flooded().is_empty() {
+    @undone.clear()
     @past.push(Step { from: replace(edit @sea, next), direction })
     if @outcome() is :won and @is_beaten_by(@past.size) {
       @best = Frozen.of(Track { past: @past, sea: @sea })
@@ -179,6 +187,7 @@ pub fn Attempt.confirm(edit self) {
   claim identical(@set_aside, old @set_aside)
 
   if @warning.take() is some(warning) {
+    @undone.clear()
     @past.push(Step { from: replace(edit @sea, warning.sea), direction: warning.direction })
   }
 }
@@ -212,9 +221,33 @@ pub fn Attempt.undo(edit self) {
 
   if @warning.take() is not none { return }
   if @past.pop() is some(step) {
-    @sea = step.from
+    @undone.push(Undone { move: :step(step.direction), sea: replace(edit @sea, step.from) })
   } else if @set_aside.pop() is some(track) {
-    (@past, @sea) = (track.past, track.sea)
+    @undone.push(Undone { move: :restart, sea: replace(edit @sea, track.sea) })
+    @past = track.past
+  }
+}
+
+// The move that redo would put back. A warning has to be answered first.
+pub fn Attempt.next_redo(self) -> Move? {
+  if @warning is none { @undone.last()?.move } else { none }
+}
+
+// Puts back the last move that undo took away, unless it flooded a village. That one becomes the
+// warning again, since only confirming a warning may bring a flood about.
+pub fn Attempt.redo(edit self) {
+  if @warning is not none { return }
+  next = @undone.pop() else return
+  match next.move {
+    :step(direction) => if next.sea.flooded().is_empty() {
+      @past.push(Step { from: replace(edit @sea, next.sea), direction })
+    } else {
+      @warning = Warning { direction, sea: next.sea }
+      @undone.push(next)  // She may turn the warning down, and redo it later.
+    }
+    :restart => {
+      @set_aside.push(Track { past: replace(edit @past, []), sea: replace(edit @sea, next.sea) })
+    }
   }
 }
 
@@ -250,10 +283,12 @@ pub fn Attempt.restart(edit self) {
   // A flood isn't kept, since only confirming its warning may bring one about.
   first = copy @past[0].from
   if @outcome() is :flooded { @undo() }
+  @undone.clear()
   @set_aside.push(Track { past: replace(edit @past, []), sea: replace(edit @sea, first) })
 }
 
-// A restart loses nothing: one undo later, all is as it was before any warning or flood.
+// A restart loses nothing: one undo later, all is as it was before any warning or flood, but for
+// what there is to redo.
 pub fn survives_restart(take attempt: Attempt) -> ProofOnly<Bool> {
   require not attempt.past.is_empty()
 
@@ -263,7 +298,7 @@ pub fn survives_restart(take attempt: Attempt) -> ProofOnly<Bool> {
   if dry.warning is not none or dry.outcome() is :flooded { dry.undo() }
   attempt.restart()
   attempt.undo()
-  proof_only(identical(attempt, dry))
+  proof_only(identical(attempt, Attempt { ..dry, undone: attempt.undone }))
 }
 
 fn route_of(past: [Step]) -> Route { past.map(step => step.direction) }
@@ -334,9 +369,10 @@ fn retrace(start: Sea, route: [Direction]) -> Track? {
   track
 }
 
-// Whether this is `before` in every way, less its warning or the step that flooded a village.
+// Whether this is `before`, less its redo, and its warning or the step that flooded a village.
 pub spec fn Attempt.is_resumed_from(self, before: Attempt) -> Bool {
   @warning is none
+    and @undone.is_empty()
     and identical(Track { past: @past, sea: @sea }, before.dry_track())
     and identical(@set_aside, before.set_aside)
     and identical(@best, before.best)

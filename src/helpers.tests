@@ -1,4 +1,5 @@
-// Small seas for tests to play on.
+// Small seas for tests to play on, and a way to compare attempts.
+import ./attempt { Attempt }
 import ./chart { Chart, Direction, Floor, Plan }
 import ./sea { Sea }
 
@@ -27,6 +28,11 @@ pub fn directions(route: Str) -> List<Direction> {
     Direction.all.first_where(direction => direction.name.starts_with("{letter}"))
       else panic("{letter} isn't a direction")
   })
+}
+
+// Whether two attempts differ in nothing but what there is to redo.
+pub fn is_same_but_for_redo(a: Attempt, b: Attempt) -> Bool {
+  (a.sea, a.past, a.set_aside, a.warning, a.best) == (b.sea, b.past, b.set_aside, b.warning, b.best)
 }
 
 pub fn walked(take start: Sea, route: Str) -> Sea {

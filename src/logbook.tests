@@ -1,5 +1,5 @@
 import ./app { App, Command }
-import ./helpers { directions }
+import ./helpers { directions, is_same_but_for_redo }
 
 // On the first voyage.
 const shortest_win = "urrrurrdrdrrdd"
@@ -24,7 +24,7 @@ test "a logbook gives back its route, its restart and its best" {
   expect attempt.best_steps() == 14 and app.guide_page is none
 }
 
-test "any play comes back exactly, less a warning or a flood" (commands: List<Command>) {
+test "any play comes back exactly, less a warning, a flood or a redo" (commands: List<Command>) {
   var app = App.new()
   for direction in directions(shortest_win) { app.obey(:go(direction)) }
   for command in commands {
@@ -38,7 +38,8 @@ test "any play comes back exactly, less a warning or a flood" (commands: List<Co
   for index, attempt in app.attempts {
     var dry = copy attempt
     if dry.warning is not none or dry.outcome() is :flooded { dry.undo() }
-    expect back.attempts[index] == dry
+    expect is_same_but_for_redo(back.attempts[index], dry)
+      and back.attempts[index].undone.is_empty()
   }
 }
 

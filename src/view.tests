@@ -1,6 +1,7 @@
 // A Session runs the view with no terminal.
 import extra/tui { Frame }
 import ./chart { Direction }
+import ./helpers
 import ./pilot
 
 const right = "\x1b[C"
@@ -402,8 +403,11 @@ test "u goes on back through earlier restarts, and holding r down adds none" {
     expect screen.contains("The restart is undone.") == (typed == "u")
   }
 
-  expect play(edit app, "uuuu") == screen_after("") and app == past_the_guide()
-  expect play(edit app, "u") == screen_after("") and app == past_the_guide()
+  expect play(edit app, "uuuu") == screen_after("")
+  expect helpers.is_same_but_for_redo(app.attempt(), past_the_guide().attempt())
+
+  at_the_start = copy app
+  expect play(edit app, "u") == screen_after("") and app == at_the_start
 }
 
 test "undoing a restart brings back neither a warning nor a flood" {
