@@ -7,13 +7,23 @@ import ./pilot
 import ./sea { Refusal, Sea }
 import ./voyages { Voyage }
 
-pub type Command = go(Direction) | confirm | undo | restart | hint | next_voyage | previous_voyage
+pub type Command =
+  | go(Direction)
+  | confirm
+  | undo
+  | redo
+  | restart
+  | hint
+  | next_voyage
+  | previous_voyage
 
 // A hint has the shortest route that's left, if there is one.
 pub type Notice =
   | refused(Refusal)
   | hint(List<Direction>?)
   | restart_undone
+  | restart_redone
+  | nothing_to_redo
   | new_best(steps: Size, beaten: Size)
 
 pub type GuidePage = first | second
@@ -282,6 +292,15 @@ pub fn App.obey(edit self, command: Command) {
       if attempt.is_just_restarted() { @notice = :restart_undone }
       attempt.undo()
     }
+    :redo => {
+      @notice = match attempt.next_redo() {
+        none => :nothing_to_redo
+        some(:restart) => :restart_redone
+        some(:step(_)) => none
+      }
+
+      attempt.redo()
+    }
     :restart => attempt.restart()
     :hint => if attempt.outcome() is :underway {
       @notice = :hint(pilot.shortest_route(attempt.sea))
@@ -298,6 +317,9 @@ fn App.ignores(self, command: Command) -> Bool {
     :confirm => @has_unseen_warning()
     // The search can take most of a second, so a key that's held down mustn't repeat it.
     :hint => @notice is some(:hint(_)) or @attempt().warning is not none
+    // A warning, a flood or a win keeps its message if there's nothing to put back.
+    :redo => @attempt().next_redo() is none
+      and (@attempt().warning is not none or @attempt().outcome() is not :underway)
     :undo | :restart | :next_voyage | :previous_voyage => false
   }
 }

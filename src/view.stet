@@ -36,6 +36,7 @@ const keys: List<(Key, Command)> = [
   (:char('y'), :confirm),
   (:char('u'), :undo),
   (:backspace, :undo),
+  (:char('x'), :redo),
   (:char('r'), :restart),
   (:char('h'), :hint),
   (:char('>'), :next_voyage),
@@ -257,6 +258,8 @@ fn notice_text(notice: Notice) -> Text {
   match notice {
     :refused(refusal) => refusal.message
     :restart_undone => "The restart is undone."
+    :restart_redone => "The restart is redone."
+    :nothing_to_redo => "Nothing to redo."
     :new_best(steps, beaten) => "A new best: {steps} beats {beaten}."
     :hint(none) => "A gull circles, and finds no dry way from here. Undo, or start again."
     :hint(some(route)) => {

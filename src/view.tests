@@ -243,6 +243,7 @@ table Typed | key: Str {
   yes       | "y"
   no        | "n"
   undo      | "u"
+  redo      | "x"
   restart   | "r"
   next      | ">"
   previous  | "<"
@@ -362,7 +363,7 @@ test "the best is the shortest win so far, and only a win that beats it says so"
 
 test "a key that's held down doesn't hide a new best, but an undo or another voyage does" {
   beaten = "ad{shortest_win}r{shortest_win}"
-  expect screen_after(beaten + each("sss", "h", "y")) == screen_after(beaten)
+  expect screen_after(beaten + each("sss", "h", "y", "x")) == screen_after(beaten)
   expect not screen_after(beaten + each("u", "us", "ru", ">", "\r")).contains("beats")
 }
 
@@ -416,6 +417,108 @@ test "undoing a restart brings back neither a warning nor a flood" {
   screen = screen_after(into_the_deep + each("y", "") + "ru" + each("", "|y|"))
   expect stands_at(screen, 2, "+0.3") and screen.lines()[..20] == screen_after("dd").lines()[..20]
   expect not screen.contains("flood")
+}
+
+const nothing_to_redo = "Nothing to redo."
+
+test "x goes forward as far as the place where she began to undo" {
+  var app = past_the_guide()
+  expect play(edit app, "wddduuu").contains("Steps 1 ")
+  expect stands_at(play(edit app, "xx"), 3, "+0.3")
+
+  screen = play(edit app, "X")
+  expect stands_at(screen, 4, "+0.6") and screen == screen_after("wddd")
+
+  attempts = copy app.attempts
+  one_more = play(edit app, "x")
+  expect one_more.lines()[20] == nothing_to_redo and one_more.contains("Steps 4 ")
+  expect app.attempts == attempts and play(edit app, "u").contains("Steps 3 ")
+}
+
+test "x puts the water back over the ridge, with the usual news" {
+  var app = past_the_guide()
+  for (typed, phrases) in [
+    (">>>ddsssdddwwuuu", "Steps 7 |Dab Water 7940 barrels|Salt Pan 0 barrels"),
+    ("x", "Steps 8 |7526 barrels|Salt Pan 414 barrels|Salt Pan gains 414 barrels over the ridge."),
+    ("xx", "Steps 10 |Dab Water 7540 barrels|-1.4 in|Salt Pan 400 barrels|+1.0 in"),
+  ] {
+    words = play(edit app, typed).words().list().join(" ")
+    for phrase in phrases.split('|') { expect words.contains(phrase) }
+  }
+
+  expect play(edit app, "") == screen_after(">>>ddsssdddww")
+}
+
+test "x redoes a restart, and u takes it back again" {
+  var app = past_the_guide()
+  for (typed, steps, level) in [
+    ("wdddrdduuuu", 3, "+0.3"),
+    ("x", 4, "+0.6"),
+    ("x", 0, "+0.0"),
+    ("xx", 2, "+0.3"),
+    ("uuu", 4, "+0.6"),
+  ] {
+    screen = play(edit app, typed)
+    expect stands_at(screen, steps, level)
+    expect screen.contains("The restart is redone.") == (steps == 0)
+  }
+}
+
+test "a new step empties the redo, even the same step, and so does a restart" {
+  var app = past_the_guide()
+  for (typed, steps) in [("wddduud", 3), ("ur", 0)] {
+    expect play(edit app, typed).contains("Steps {steps} ")
+
+    screen = play(edit app, "x")
+    expect screen.contains("Steps {steps} ") and screen.contains(nothing_to_redo)
+  }
+}
+
+test "r or u at the very start leaves the redo alone" {
+  expect screen_after("wduu" + each("r", "uuu") + "xx") == screen_after("wd")
+}
+
+test "each voyage has its own redo, which outlasts a refusal, a hint, the list and the guide" {
+  var app = past_the_guide()
+  expect play(edit app, "wddduw").contains("never to tread on a village")
+  _ = play(edit app, "hll" + each("", "?\r", "qn") + ">du<")
+  expect play(edit app, "x") == screen_after("wddd")
+
+  screen = play(edit app, ">")
+  expect screen.starts_with("2. The Ferry") and screen.contains("Steps 0 ")
+  expect play(edit app, "x") == screen_after(">d")
+}
+
+test "a redone win shows as a win, but isn't a new best" {
+  screen = screen_after("ad{shortest_win}r{shortest_win}uuxx" + each("", "x"))
+  expect screen.contains("Steps 14 (par 14, best 14)") and screen.contains("Voyages 1/10")
+  expect screen.contains("Delivered") and screen == screen_after(shortest_win)
+}
+
+test "x changes nothing at a warning or a flood, in the guide or on too small a screen" {
+  before = each("ddsud", "ddsud|", into_the_deep + "y", "du?")
+  var app = past_the_guide()
+  _ = play(edit app, before)
+  was = copy app
+  _ = play(edit app, "x")
+  expect app == was
+
+  app = past_the_guide()
+  _ = play(edit app, "du")
+  _ = play(edit app, "x", (79, 24))
+  expect app.attempt().past.is_empty()
+}
+
+test "a warning only empties the redo if it's confirmed, and adds nothing to it" {
+  expect screen_after("ddsud|" + each("n", "u", "a") + "x") == screen_after("dds")
+  expect screen_after(into_the_deep + each("n", "u") + "x").contains(nothing_to_redo)
+  expect screen_after("ddsud|yux") == screen_after("ddd")
+}
+
+test "x brings a flood back only as its warning, which has to be seen again" {
+  undone = into_the_deep + each("yux", "yuuuxxxxx", "yux|nx")
+  expect screen_after(undone + each("", "y")) == screen_after("ddd")
+  expect screen_after(undone + "|xy") == screen_after(into_the_deep + "y")
 }
 
 test "par is judged by the steps since the restart" {
@@ -503,7 +606,7 @@ test "the list goes round at its ends, and only Enter turns to the voyage that's
 }
 
 test "other keys do nothing in the list, and a hint doesn't follow her to another voyage" {
-  key = each("r", "u", "\x7f", "a", "d", "h", "y", "n", ">", "<", "?", " ", right)
+  key = each("r", "u", "x", "\x7f", "a", "d", "h", "y", "n", ">", "<", "?", " ", right)
   expect screen_after("ddl{key}") == screen_after("ddl")
   expect screen_after("ddhl{key}l") == screen_after("ddh")
   expect screen_after("hls\r") == screen_after(">")
@@ -639,7 +742,7 @@ test "no keys but y flood a village, on a screen of any size" (
   rows: u8,
 ) {
   set_time_limit(120s)  // A long input asks for many hints, and each is a search.
-  letters = "wasdwasddddurn><h?lq\r|"
+  letters = "wasdwasdddduxrn><h?lq\r|"
   var app = past_the_guide()
   _ = play(edit app, choices.map(choice => "{Char(letters[choice % letters.size])}").join(""))
   expect app.attempts.all(attempt => attempt.outcome() is not :flooded)
