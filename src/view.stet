@@ -278,8 +278,15 @@ fn key_help(app: App) -> Str {
     return "y flood it   n step back   < > voyage   l list   q quit"
   }
 
+  can_redo = app.attempt().next_redo() is not none
   match app.attempt().outcome() {
+    :underway if can_redo => {
+      "arrows  u undo  x redo  r restart  h hint  < > voyage  l list  ? guide  q quit"
+    }
     :underway => "arrows wade  u undo  r restart  h hint  < > voyage  l list  ? guide  q quit"
+    :won if can_redo => {
+      "Enter next voyage   u undo   x redo   r restart   < > voyage   l list   q quit"
+    }
     :won => "Enter next voyage   u undo   r restart   < > voyage   l list   q quit"
     :flooded => "u undo   r restart   < > voyage   l list   q quit"
   }

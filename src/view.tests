@@ -58,6 +58,12 @@ fn screen_after(typed: Str) -> Text {
   play(edit app, typed)
 }
 
+const usual_keys = "arrows wade  u undo  r restart  h hint  < > voyage  l list  ? guide  q quit"
+const keys_with_x = "arrows  u undo  x redo  r restart  h hint  < > voyage  l list  ? guide  q quit"
+
+// The same screen, as it is when there's something to redo.
+fn offering_redo(screen: Str) -> Text { screen.replace(usual_keys, keys_with_x) }
+
 test "the game opens with the guide, and ? brings it back" {
   var app = App.new()
   opening = play(edit app, "")
@@ -114,7 +120,7 @@ test "arrows and letters both move her" {
 }
 
 test "u and Backspace each take back one step" {
-  expect screen_after("dd" + each("u", "\x7f")) == screen_after("d")
+  expect screen_after("dd" + each("u", "\x7f")) == offering_redo(screen_after("d"))
 }
 
 test "the screen tells the news of the last step, and not an older refusal or hint" {
@@ -327,8 +333,8 @@ test "holding the key down or pressing Enter leaves the warning up" {
 }
 
 test "a warning can be turned down, and a flood undone" {
-  expect screen_after(into_the_deep + each("n", "u", "a", "w", "\x1b", "yu", "yddu"))
-    == screen_after("dd")
+  expect screen_after(into_the_deep + each("n", "u", "a", "w", "\x1b")) == screen_after("dd")
+  expect screen_after(into_the_deep + each("yu", "yddu")) == offering_redo(screen_after("dd"))
 }
 
 test "she takes no more steps once a voyage is won or flooded" {
@@ -404,11 +410,11 @@ test "u goes on back through earlier restarts, and holding r down adds none" {
     expect screen.contains("The restart is undone.") == (typed == "u")
   }
 
-  expect play(edit app, "uuuu") == screen_after("")
+  expect play(edit app, "uuuu") == offering_redo(screen_after(""))
   expect helpers.is_same_but_for_redo(app.attempt(), past_the_guide().attempt())
 
   at_the_start = copy app
-  expect play(edit app, "u") == screen_after("") and app == at_the_start
+  expect play(edit app, "u") == offering_redo(screen_after("")) and app == at_the_start
 }
 
 test "undoing a restart brings back neither a warning nor a flood" {
@@ -420,6 +426,20 @@ test "undoing a restart brings back neither a warning nor a flood" {
 }
 
 const nothing_to_redo = "Nothing to redo."
+
+test "the bottom line offers x just when it would redo something, beside all the other keys" {
+  expect screen_after("wddd").lines()[23] == usual_keys
+  expect screen_after("wddduuu").lines()[23] == keys_with_x
+  expect screen_after(shortest_win + "ru").lines()[23]
+    == "Enter next voyage   u undo   x redo   r restart   < > voyage   l list   q quit"
+
+  var app = past_the_guide()
+  before = each("", "d", "dd", "ddsud", "ddd|y", "ddd|yu", "du", shortest_win)
+  line = play(edit app, before + each("", "u", "ru", "ux", "u>", "h")).lines()[23]
+  attempts = copy app.attempts
+  _ = play(edit app, "x")
+  expect line.contains("x redo") == (app.attempts != attempts)
+}
 
 test "x goes forward as far as the place where she began to undo" {
   var app = past_the_guide()
