@@ -87,6 +87,30 @@ test "the next start opens where she left off, water and undo included" {
   })
 }
 
+test "what she has redone is saved, and what's waiting to be redone isn't" {
+  on_a_machine(() => {
+    first = new_game()
+    for keys in ["wddd", "uuu", "x"] { _ = press(first, keys) }
+    quit(first)
+
+    game = launch()
+    expect_to_show(game, "", ["Steps 2 "])
+    expect_to_show(game, "x", ["Steps 2 ", "Nothing to redo."])
+    expect_to_show(game, "uu", ["Steps 0 "])
+  })
+}
+
+test "an earlier sitting's play can be undone and redone, restarts included" {
+  on_a_machine(() => {
+    quit(new_game(), "wdddrdd")
+    second = launch()
+    expect_to_show(second, "uuuu", ["Steps 3 "])
+    expect_to_show(second, "xx", ["Steps 0 ", "The restart is redone."])
+    quit(second)
+    expect_to_show(launch(), "u", ["Steps 4 ", "+0.6 in", "The restart is undone."])
+  })
+}
+
 test "a kill, a closed terminal or a power cut loses nothing from a second before" {
   on_a_machine(() => {
     first = new_game()

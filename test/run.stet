@@ -146,8 +146,36 @@ fn come_back_to_ten_thousand_steps() {
   game.expect_exit(130)
 }
 
+// This goes on from the logbook that come_back_to_ten_thousand_steps leaves.
+fn redo_a_thousand_steps() {
+  var game = Game.new()
+  game.wait_for("Steps 9970 ")
+  for steps in reverse 8970..9970 by 10 {
+    game.press("u".repeat(10))
+    game.wait_for("Steps {steps} ")
+  }
+
+  for steps in 8980..=9940 by 10 {
+    game.press("x".repeat(10))
+    game.wait_for("Steps {steps} ")
+  }
+
+  started = Clock.monotonic()
+  for steps in 9941..=9970 {
+    game.press("x")
+    game.wait_for("Steps {steps} ")
+  }
+
+  if Clock.monotonic() - started > 1s { panic("30 keys took {Clock.monotonic() - started}") }
+  game.press("x")
+  game.wait_for("Nothing to redo.")
+  game.press("q")
+  game.expect_exit(0)
+}
+
 fn main() {
   play_without_saving()
   kill_and_come_back()
   come_back_to_ten_thousand_steps()
+  redo_a_thousand_steps()
 }
