@@ -230,9 +230,11 @@ spec fn is_obeyed(
           before.past + [Step { from: before.sea, direction: warning.direction }],
         )
         and identical(after.set_aside, before.set_aside)
+        and after.undone.is_empty()
         and after.warning is none
     }
     (:undo, _) => after.is_undone(before)
+    (:redo, _) => after.is_redone(before)
     (:restart, _) => after.is_restarted(before)
     else => identical(after, before)
   }

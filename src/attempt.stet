@@ -38,6 +38,14 @@ pub type Move = step(Direction) | restart
 // A move that undo took back, with the sea that it had led to.
 pub data Undone { move: Move, sea: Sea }
 
+// Whether this move can be made at `from`, on a voyage from `start`, and gives just its sea.
+spec fn Undone.follows(self, from: Sea, start: Sea) -> Bool {
+  match @move {
+    :step(direction) => Step { from, direction }.leads_to(@sea)
+    :restart => from.are_doorsteps_dry() and identical(@sea, start)
+  }
+}
+
 pub type Attempt {
   pub readonly sea: Sea,
   // The steps since the start or the last restart.
@@ -62,6 +70,7 @@ pub type Attempt {
   claim every track in @set_aside {
     track.sea.has_same_stock(@sea) and every step in track.past { step.from.has_same_stock(@sea) }
   }
+  claim every next in @undone { next.sea.has_same_stock(@sea) }
   claim if @warning is some(warning) { warning.sea.has_same_stock(@sea) }
   claim every method { @sea.has_same_stock(old @sea) }
 
@@ -74,6 +83,7 @@ pub type Attempt {
   claim if @warning is some(warning) {
     Step { from: @sea, direction: warning.direction }.leads_to(warning.sea)
   }
+  claim every i, next in @undone { next.follows(@undone.get(i + 1)?.sea else @sea, @start()) }
   claim every method { identical(@start(), (old self).start()) }
 
   // A best only ever falls, and only by a step that wins.
@@ -130,11 +140,14 @@ pub spec fn Attempt.is_one_step_on(self, before: Attempt, direction: Direction) 
     and next.things == things
     and identical(@set_aside, before.set_aside)
     and if next.are_doorsteps_dry() {
-      @warning is none and identical(@past, before.past + [Step { from: before.sea, direction }])
+      @warning is none
+        and identical(@past, before.past + [Step { from: before.sea, direction }])
+        and @undone.is_empty()
     } else {
       @warning?.direction == direction
         and identical(@sea, before.sea)
         and identical(@past, before.past)
+        and identical(@undone, before.undone)
     }
 }
 
@@ -152,10 +165,11 @@ pub fn Attempt.step(edit self, direction: Direction) {
       and warning.direction == direction
       and identical(@sea, old @sea)
       and identical(@past, old @past)
+      and identical(@undone, old @undone)
   }
 
   claim if succeeds and @warning is none {
-    identical(@past, old @past + [Step { from: old @sea, direction }])
+    identical(@past, old @past + [Step { from: old @sea, direction }]) and @undone.is_empty()
   }
 
   // No win is missed.
@@ -182,6 +196,9 @@ pub fn Attempt.confirm(edit self) {
   claim identical(@sea, (old self).shown()) and @warning is none
   claim if old @warning is some(warning) {
     identical(@past, old @past + [Step { from: old @sea, direction: warning.direction }])
+      and @undone.is_empty()
+  } else {
+    identical(self, old self)
   }
 
   claim identical(@set_aside, old @set_aside)
@@ -204,14 +221,20 @@ pub spec fn Attempt.is_undone(self, before: Attempt) -> Bool {
       identical(@sea, step.from)
         and identical(@past + [step], before.past)
         and identical(@set_aside, before.set_aside)
+        and identical(
+          @undone,
+          before.undone + [Undone { move: :step(step.direction), sea: before.sea }],
+        )
     } else if before.warning is none and before.set_aside.last() is some(track) {
       identical(@sea, track.sea)
         and identical(@past, track.past)
         and identical(@set_aside + [track], before.set_aside)
+        and identical(@undone, before.undone + [Undone { move: :restart, sea: before.sea }])
     } else {
       identical(@sea, before.sea)
         and identical(@past, before.past)
         and identical(@set_aside, before.set_aside)
+        and identical(@undone, before.undone)
     }
 }
 
@@ -233,9 +256,28 @@ pub fn Attempt.next_redo(self) -> Move? {
   if @warning is none { @undone.last()?.move } else { none }
 }
 
+// Whether this is `before` with the last move that was undone put back, so that undo would give
+// `before` again. A step that flooded a village is only held as a warning.
+pub spec fn Attempt.is_redone(self, before: Attempt) -> Bool {
+  if before.warning is not none { return identical(self, before) }
+  next = before.undone.last() else return identical(self, before)
+  before.is_undone(self)
+    and identical(@best, before.best)
+    and @sea.are_doorsteps_dry()
+    and if next.sea.are_doorsteps_dry() {
+      @warning is none and identical(@sea, next.sea) and identical(@undone + [next], before.undone)
+    } else {
+      @warning is some(warning)
+        and next.move == :step(warning.direction)
+        and identical(warning.sea, next.sea)
+    }
+}
+
 // Puts back the last move that undo took away, unless it flooded a village. That one becomes the
 // warning again, since only confirming a warning may bring a flood about.
 pub fn Attempt.redo(edit self) {
+  claim @is_redone(old self)
+
   if @warning is not none { return }
   next = @undone.pop() else return
   match next.move {
@@ -249,6 +291,20 @@ pub fn Attempt.redo(edit self) {
       @set_aside.push(Track { past: replace(edit @past, []), sea: replace(edit @sea, next.sea) })
     }
   }
+}
+
+// Redo gives back exactly what undo took away, and a flood once it has been confirmed again. That
+// includes what was waiting to be redone, so it holds for any number of undos and as many redos.
+pub fn survives_undo(take attempt: Attempt) -> ProofOnly<Bool> {
+  require attempt.warning is none and not (attempt.past.is_empty() and attempt.set_aside.is_empty())
+
+  claim result
+
+  before = copy attempt
+  attempt.undo()
+  attempt.redo()
+  if before.outcome() is :flooded { attempt.confirm() }
+  proof_only(identical(attempt, before))
 }
 
 // Whether this track is the try that `attempt` is on, less a step that flooded a village.
@@ -266,11 +322,12 @@ pub spec fn Attempt.is_restarted(self, before: Attempt) -> Bool {
     and @past.is_empty()
     and @warning is none
     and if before.past.is_empty() {
-      identical(@set_aside, before.set_aside)
+      identical(@set_aside, before.set_aside) and identical(@undone, before.undone)
     } else {
       @set_aside.last() is some(track)
         and track.is_dry_part_of(before)
         and identical(@set_aside, before.set_aside + [track])
+        and @undone.is_empty()
     }
 }
 
