@@ -36,3 +36,30 @@ Each begins with no logbook, on voyage 1, past the guide.
 - Should `LOCALAPPDATA` count only on Windows? With it set on Linux, and no `XDG_STATE_HOME`, the logbook goes there and not in `~/.local/state`. A player who sometimes has it set would seem to lose their bests.
 - Is a checksum wanted? README.md names this gap. Of 1,096 flipped bits, 4 went unnoticed, and each only opened another voyage.
 - Should `x` redo a flood? NOTES.md asks this. It does as the notes say: the warning comes back, and only a `y` after the wait floods.
+
+## 2027-01-09, at 7c445c2 (a second look)
+The code hasn't changed since the review above, so its bugs and questions still stand. I looked where it didn't, and found one small bug, in the keys.
+
+### What I tried
+All of it was on the built program, through a terminal.
+- Hints, news, gauges, the red `!` marks, and stuck barges and sunken stones, against a separate model of every position. I chose about 1,200 steps on the ten voyages, each a different mix of spills, fords, barges and floods. All matched but one, which is the barge below. On each voyage I also asked for a hint farthest from a win, and at large dead ends. The slowest took 0.1 s.
+- A logbook, its lock and its folder that may not be read or written, with root's power to override that given up. A full disk, a failing or slow sync, no locks, and a pipe, a folder or an empty file put in the logbook's place during play. Each time it saved, refused to start, or said "Not saved" and asked on `q`.
+- A logbook from the build before redo, with ten wins and ten restarts. A logbook written twice into one file, and one with 10,000 restarts.
+- Odd values of `--logbook`, `HOME` and `XDG_STATE_HOME`, and input or output that's piped or closed.
+- Ctrl-Z under a shell, and then `fg`, a resize, a kill or a closed terminal. Other terminals' keys, and 2,800 arrows queued among hints.
+- 16, 256 and all colors, and `NO_COLOR`, by measuring contrast and not by eye.
+
+I didn't try Windows, or two users with one logbook.
+
+### Bugs
+**1. If an arrow key's bytes arrive apart, as on a poor connection, Left steps right and Up steps left.**
+- Input: with no logbook, on voyage 1, past the guide, type `wdu`. Send the first two bytes of Left (Escape and `[`), and 0.1 s later the third (`D`).
+- Right answer: she steps left, since README.md says that the arrows step. At worst the key is dropped, and nothing changes.
+- What it did: she stepped right, and the redo was emptied. Up, split in the same way, stepped left, and Down did nothing. A gap of 60 ms is enough, and 30 ms isn't. I made the gap by hand, and `u` takes the wrong step back.
+
+### For the owner to decide
+- Should an undo tell the news of the step before it? On voyage 4, the last `u` of `ddsssdddwwuu` takes the pan from 400 barrels to 414, and says "Salt Pan gains 414 barrels over the ridge." On voyage 1, the `u` of `wdddu` lowers the water from +0.6 to +0.3 in, and the gauge says "up 0.3". It's the screen as it was at that step, but it reads as what has just happened.
+- Should Ctrl-Z wait for a save? Send `wddd` and Ctrl-Z together, and kill the stopped game with SIGKILL 2 s later: it opens at Steps 0. They were the last second's play, but they stay unsaved for as long as the game is stopped. With 0.1 s before the Ctrl-Z, or with `fg`, a plain `kill` or a closed terminal, nothing is lost.
+- Should a missing folder be made behind a link? If `--logbook` names a link to `sync/lb` and there's no `sync`, every save fails, though README.md says that missing folders are made. The reason that `q` gives is "access is denied", which doesn't lead the player to the folder.
+- Should a relative `XDG_STATE_HOME` be ignored, as the XDG standard says? With `XDG_STATE_HOME=rel`, the logbook goes under the folder that the game is started in, so the bests would seem lost from any other.
+- Should there be news when a barge grounds as it's pushed? On voyage 10, the last step of `wdwdsswddddwasdddswaaaaaaaasdsdawdwwdd` leaves it stuck on the sandbank. The map says "stuck", but the message line is empty. One that grounds without moving gets "The barge settles on the bottom."
