@@ -2,7 +2,9 @@
 import file_details
 import io
 import extra/tui
-import server/scenarios { HostProcess, main_host, read_file_bytes, start_command, wait, write_file }
+import server/scenarios {
+  HostProcess, main_host, read_file_bytes, remove_file, start_command, wait, write_file,
+}
 import ./main
 
 with scenarios
@@ -45,6 +47,10 @@ fn new_game(arguments: Str = "") -> HostProcess {
 fn quit(game: HostProcess, keys: Str = "") {
   game.type_text(keys + "q")
   expect game.wait_for_exit(1s) == 0
+}
+
+fn saved_bytes() -> List<u8> {
+  read_file_bytes(usual_logbook) else panic("nothing was saved")
 }
 
 fn expect_refusal(path: Str, reason: Str, arguments: Str = "") {
@@ -203,7 +209,7 @@ test "of several games that start at once, just one plays" {
 test "a logbook that's cut short, empty or some other file is refused, and left as it was" {
   on_a_machine(() => {
     quit(new_game(), "dd")
-    whole = read_file_bytes(usual_logbook) else panic("nothing was saved")
+    whole = saved_bytes()
     for (contents, reason) in [
       (whole[..whole.size / 2], "it's cut short or damaged"),
       ("".bytes, "it's empty"),
@@ -264,6 +270,49 @@ test "q doesn't ask if saves fail but there's no play to lose" {
   on_a_machine(() => {
     set_books_mode(0o555)
     quit(new_game("--logbook books/ann"), each("", "du", "h"))
+  })
+}
+
+test "q asks if an older copy has been put over the logbook, and leaves the copy alone" {
+  on_a_machine(() => {
+    quit(new_game())
+    older = saved_bytes()
+
+    // Keys that arrive together are saved together, so the copy may be just one save old.
+    game = launch()
+    for keys in shortest_win.bytes.chunks(each(1, 14)) { _ = press(game, keys.utf8_lossy()) }
+    wait(1s)
+    write_file(usual_logbook, older)
+
+    question = ["Quit?", "something else has written to it"]
+    expect_to_show(game, "q", question)
+    expect_to_show(game, "n", ["Delivered", "Steps 14 ", "Not saved"])
+    expect_to_show(game, "uxq", question)
+    game.type_text("y")
+    expect game.wait_for_exit(1s) == 0 and saved_bytes() == older
+  })
+}
+
+test "q and Ctrl-C write a logbook again if it has been removed" {
+  on_a_machine(() => {
+    game = new_game()
+    game.type_text(shortest_win)
+    wait(1s)
+    remove_file(usual_logbook)
+    (key, status) = each(("q", 0), ("\x03", 130))
+    game.type_text(key)
+    expect game.wait_for_exit(1s) == status
+    expect_to_show(launch(), "", ["Steps 14 ", "best 14", "Voyages 1/10"])
+  })
+}
+
+test "q asks if a logbook that has been removed can't be written again" {
+  on_a_machine(() => {
+    game = new_game("--logbook books/ann")
+    _ = press(game, shortest_win)
+    remove_file("books/ann")
+    set_books_mode(0o555)
+    expect_to_show(game, "q", ["Quit?", "access is denied"])
   })
 }
 
