@@ -316,6 +316,44 @@ test "q asks if a logbook that has been removed can't be written again" {
   })
 }
 
+// What may happen in a sitting, by her hand or behind her back.
+type Happening = plays | undoes_and_redoes | restored | overwritten | removed | disk_fills
+
+test "whatever happens to the logbook, q asks, or the next start gives back all her play" {
+  set_time_limit(120s)
+  happenings = List.filled_by(3, _ => each(Happening.all))
+  on_a_machine(() => {
+    game = new_game()
+    backup = saved_bytes()
+    _ = press(game, "d")
+
+    var is_replaced = false
+    for happening in happenings {
+      match happening {
+        :plays => _ = press(game, "r" + shortest_win)
+        :undoes_and_redoes => for key in ["u", "x"] { _ = press(game, key) }
+        :restored => write_file(usual_logbook, backup)
+        :overwritten => write_file(usual_logbook, "hello")
+        :removed => remove_file(usual_logbook)
+        :disk_fills => main_host().set_disk_fault(:full)
+      }
+
+      is_replaced =
+        happening is :restored | :overwritten or (is_replaced and happening is not :removed)
+    }
+
+    // The list has the current voyage, and each voyage's best and steps.
+    played = press(game, "l").replace(" Not saved", "")
+    if press(game, "q").contains("Quit?") {
+      expect is_replaced or happenings.has(:disk_fills)
+    } else {
+      expect game.wait_for_exit(1s) == 0
+      main_host().set_disk_fault(:ok)
+      expect press(launch(), "l") == played
+    }
+  })
+}
+
 test "whatever fails during play, the logbook opens at a position that she was in" {
   on_a_machine(() => {
     quit(new_game(), shortest_win + "r")
