@@ -17,6 +17,7 @@
 11. Whatever a logbook holds, opening it never floods a village, or makes or loses water, a stone or a barge.
 12. Redo gives back exactly what undo took away, water included. A flood comes back only as its warning, because of rule 4.
 13. Redo never changes a best, or another voyage.
+14. `q` never quits without asking while a best or a dry position would be lost.
 
 ## Other rules
 - Levels are counted in tenths of an inch, and a barrel only runs to where it would lie lower. So two basins that are joined over a ridge can differ by a tenth.
@@ -47,6 +48,7 @@
 - The bottom line offers `x` just when it would put something back.
 - Steps counts only the steps since the start or the restart, and par is judged by that.
 - `q` tries to save, and asks first only if some play is still unsaved, giving the reason. It does so even on the guide, the list or a terminal that's too small. `y` then quits with status 0, and another `q` does nothing. Any other key only returns to the game, even Ctrl-Z or Ctrl-L. Ctrl-C always quits at once.
+- Quitting goes by what the file holds then. If it has been replaced, `q` asks, and no way of quitting writes over it, unless it's the game's own previous save (below). If it has been removed, any way of quitting writes it again, and `q` asks only if that fails.
 - `n` only means no, so it does nothing unless there's a question.
 - Turning to another voyage or opening the list works while a warning is up, and leaves it up.
 - The list opens with the current voyage chosen, and goes round at the ends. An attempt is under way if it has a step, and is neither won nor flooded.
@@ -60,3 +62,4 @@
 - A logbook is refused if it can't be read, is empty, cut short or some other file, holds a position that dry steps can't reach or a best that no dry route gives, or is in use by another game. The game prints one line with the path and what's wrong, exits with status 1, and leaves the file untouched.
 - A logbook is also refused if its folder can't be looked into, since the game can't tell whether one is there.
 - A game that can't write to the logbook's folder may be unable to mark it as in use, so a second one can start. Neither then saves over what the other has written, and nor does a game whose logbook is replaced while it runs. It says "Not saved".
+- A game may save over a copy of its own previous save, at a move or on quitting. That means one that it wrote since it started, so a copy of the logbook that it opened counts as a replacement once it has saved.

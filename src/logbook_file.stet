@@ -29,8 +29,10 @@ pub type LogbookFile {
   place: Place,
   // This is none until the game can write in the folder.
   lock: io.Lock? = none,
-  // All that this game may save over: what it last found there, and what it has tried to put there
-  // since. A save that fails may still have replaced the file.
+  // What the file held when this game opened it or last saved it, or none if there was no file.
+  kept: List<u8>? = none,
+  // What else this game may save over: its last try, and what that found there if it was an earlier
+  // one. A save that fails may still have replaced the file.
   own: List<List<u8>> = [],
 }
 
@@ -43,7 +45,7 @@ pub fn open(place: Place) -> (LogbookFile, Logbook?) {
   file.take_lock() catch io.Error(_) {}  // Each save tries again, and reports a failure.
 
   contents = read(place.path) else return (file, none)
-  file.own.push(contents)
+  file.kept = contents
   (file, logbook.decode(contents))
 }
 
@@ -76,9 +78,22 @@ pub fn LogbookFile.save(edit self, latest: Logbook) {
   // The lock isn't enough, since another game may have come and gone before this one could take it.
   contents = logbook.encode(latest)
   io.update(@place.path, wait: 0s, found => {
-    if found is some(bytes) and not @own.has(bytes) { fail Clash.replaced }
+    if found is some(bytes) and @kept != bytes and not @own.has(bytes) { fail Clash.replaced }
     @own.retain(bytes => found == bytes)
     @own.push(contents)
     copy contents
   })
+
+  @kept = contents
+}
+
+// Whether the file is now as it was when this game opened it or last saved it.
+pub fn LogbookFile.is_intact(self) -> Bool {
+  found = read(@place.path) catch _ { return false }
+  found == @kept
+}
+
+// Whether this is the logbook that the game opened or last saved, and the file still has it.
+pub fn LogbookFile.holds(self, latest: Logbook) -> Bool {
+  @kept == logbook.encode(latest) and @is_intact()
 }

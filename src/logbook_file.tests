@@ -70,6 +70,24 @@ test "a game that started with no lock never saves over another's logbook" {
   expect saved() == at_voyage(2)
 }
 
+test "a game may save over a copy of its own previous save, but not of an earlier game's" {
+  save_once(at_voyage(1))
+  var (file, _) = open(in_books())
+  is_own = each(false, true)
+  if is_own { file.save(at_voyage(2)) }
+  previous = io.read(in_books().path)
+  file.save(at_voyage(3))
+  io.save(in_books().path, previous)
+  expect not file.is_intact() and not file.holds(at_voyage(3))
+
+  if is_own {
+    file.save(at_voyage(3))
+    expect file.holds(at_voyage(3))
+  } else {
+    expect file.save(at_voyage(3)) fails Clash.replaced
+  }
+}
+
 test "a folder that's removed during play is made again, and locked" {
   var (file, _) = open(in_books())
   file.save(at_voyage(1))

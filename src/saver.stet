@@ -9,15 +9,18 @@ pub const save_ended = tasks.Notify.new()
 
 pub shared port Saves = Progress { offer, retry, due, record, is_failing, why_unsaved }
 
+// `is_file_intact` says whether the next start would still give the last save that worked.
+data Failure { reason: Text, is_file_intact: Bool }
+
 pub type Progress {
-  // What the next start would give.
+  // What the next start would give, if the file is intact.
   saved: Logbook,
   // This is none until there's a logbook.
   latest: Logbook?,
   // Whether `latest` is still to be tried.
   is_due: Bool = false,
   // Why the last save failed, if it did.
-  failure: Text? = none,
+  failure: Failure? = none,
 }
 
 pub fn Progress.new(start: Logbook, is_on_file: Bool) -> Progress {
@@ -33,7 +36,7 @@ pub fn Progress.offer(edit self, take logbook: Logbook) {
 }
 
 fn Progress.retry(edit self) {
-  if @failure is not none { @is_due = true }
+  @is_due = @latest is not none
   save_due.wake_all()
 }
 
@@ -41,7 +44,7 @@ fn Progress.due(self) -> Logbook? {
   if @is_due { @latest } else { none }
 }
 
-fn Progress.record(edit self, tried: Logbook, take failure: Text?) {
+fn Progress.record(edit self, tried: Logbook, take failure: Failure?) {
   @is_due = @latest != tried
   if failure is none { @saved = tried }
   @failure = failure
@@ -51,7 +54,8 @@ fn Progress.record(edit self, tried: Logbook, take failure: Text?) {
 pub fn Progress.is_failing(self) -> Bool { @failure is not none }
 
 fn Progress.why_unsaved(self) -> Text? {
-  if @latest == @saved { none } else { @failure }
+  failure = try @failure
+  if @latest == @saved and failure.is_file_intact { none } else { failure.reason }
 }
 
 // Runs until it's canceled. Changes that come during a save are all kept by the next one.
@@ -62,20 +66,28 @@ pub fn keep_saving(edit file: LogbookFile?) {
 }
 
 // Returns why it failed, if it did.
-fn try_to_save(edit place: LogbookFile?, logbook: Logbook) -> Text? {
-  edit file = place else return "there's no home folder, so name a file with --logbook"
+fn try_to_save(edit place: LogbookFile?, logbook: Logbook) -> Failure? {
+  edit file = place else {
+    reason = "there's no home folder, so name a file with --logbook"
+    return Failure { reason, is_file_intact: true }
+  }
+
+  // Quitting needn't wait for a write that would change nothing.
+  if not Saves.is_failing() and file.holds(logbook) { return none }
   file.save(logbook) catch e {
-    return match e {
+    reason = match e {
       Clash(clash) => clash.message
       io.Error(error) => error.unquoted()
     }
+
+    return Failure { reason, is_file_intact: file.is_intact() }
   }
 
   none
 }
 
-// Waits until the latest logbook has been tried, once more if it has already failed. If some play
-// is still unsaved, it returns the reason.
+// Has the latest logbook tried once more, since the file may have been removed or replaced, and
+// waits for that. If some play is still unsaved, it returns the reason.
 pub fn finish() -> Text? {
   Saves.retry()
   _ = save_ended.wait_until(() => Saves.due() is none)

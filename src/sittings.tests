@@ -273,6 +273,16 @@ test "q doesn't ask if saves fail but there's no play to lose" {
   })
 }
 
+test "q doesn't ask if saves fail but the logbook already has her play" {
+  on_a_machine(() => {
+    quit(new_game("--logbook books/ann"), "dd")
+    game = launch("--logbook books/ann")
+    set_books_mode(0o555)
+    for key in ["u", "x"] { expect_to_show(game, key, ["Not saved"]) }
+    quit(game)
+  })
+}
+
 test "q asks if an older copy has been put over the logbook, and leaves the copy alone" {
   on_a_machine(() => {
     quit(new_game())
@@ -335,7 +345,7 @@ test "whatever happens to the logbook, q asks, or the next start gives back all 
         :restored => write_file(usual_logbook, backup)
         :overwritten => write_file(usual_logbook, "hello")
         :removed => remove_file(usual_logbook)
-        :disk_fills => main_host().set_disk_fault(:full)
+        :disk_fills => scenarios.set_disk_fault(:full, optional: true)  // No save need follow.
       }
 
       is_replaced =
