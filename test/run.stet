@@ -54,6 +54,30 @@ fn Game.expect_exit(self, status: Int) {
   }
 }
 
+fn Game.type_at_five_a_second(self, keys: Str) {
+  for at, key in keys.char_list() {
+    if at > 0 { _ = tasks.sleep(200ms) }
+    @press("{key}")
+  }
+}
+
+fn expect_in_half_a_second<E>(what: Str, work: fn() fails E) {
+  started = Clock.monotonic()
+  work()
+  taken = Clock.monotonic() - started
+  if taken > 500ms { panic("{what} took {taken}") }
+}
+
+// The last voyage has the most positions, so its hints are the slowest.
+fn new_game_on_the_last_voyage() -> Game {
+  io.remove_tree("state")
+  var game = Game.new()
+  game.wait_for("THE GIANT GOES WADING")
+  game.press("\r<")
+  game.wait_for("10. The Promise")
+  game
+}
+
 fn play_without_saving() {
   // With a file where the logbook's folder should be, saves fail, even for root. So q asks.
   io.save("state", "")
@@ -173,9 +197,42 @@ fn redo_a_thousand_steps() {
   game.expect_exit(0)
 }
 
+fn quit_among_hints(key: Str, status: Int) {
+  var first = new_game_on_the_last_voyage()
+  first.type_at_five_a_second("whuhxhuhxh")
+  expect_in_half_a_second("quitting", () => {
+    first.press(key)
+    first.expect_exit(status)
+  })
+
+  var game = Game.new()
+  game.wait_for("10. The Promise")
+  game.wait_for("Steps 1 ")
+  game.press("h")
+  game.wait_for("\"Go down!\" She could finish in 43 steps.")
+  game.press("q")
+  game.expect_exit(0)
+}
+
+fn kill_among_hints() {
+  var first = new_game_on_the_last_voyage()
+  first.type_at_five_a_second("whshwhshwh")
+  _ = tasks.sleep(1500ms)
+  _ = exec.stop(first.child, :kill, 10s)
+
+  var game = Game.new()
+  game.wait_for("10. The Promise")
+  game.wait_for("Steps 5 ")
+  game.press("q")
+  game.expect_exit(0)
+}
+
 fn main() {
   play_without_saving()
   kill_and_come_back()
   come_back_to_ten_thousand_steps()
   redo_a_thousand_steps()
+  quit_among_hints("\x03", 130)
+  quit_among_hints("q", 0)
+  kill_among_hints()
 }
