@@ -9,6 +9,7 @@ import ./board
 import ./gauge
 import ./guide
 import ./news
+import ./pilot
 import ./sea { Sea }
 import ./voyage_list
 
@@ -58,6 +59,9 @@ pub fn show(
   is_save_failing: Bool,
   finish_saving: fn() -> Text?,
 ) {
+  // A search can take seconds, and every key, frame and save would wait for it.
+  claim never uses pilot.shortest_route
+
   read_quit_keys(edit app, finish_saving)
   ui.with_size((columns, rows) => {
     if app.quit_question is some(reason) { return quit_question(reason) }

@@ -227,6 +227,32 @@ fn kill_among_hints() {
   game.expect_exit(0)
 }
 
+// Each of these is typed while the hint that was asked for just before it is being searched for.
+fn play_among_hints() {
+  var game = new_game_on_the_last_voyage()
+  for (key, shown) in [
+    ("w", "Steps 1 "),
+    ("u", "Steps 0 "),
+    ("x", "Steps 1 "),
+    ("r", "Steps 0 "),
+    ("l", "THE LOGBOOK"),
+    ("l", "Steps 0 "),
+    ("?", "THE GIANT GOES WADING"),
+    ("\r", "Steps 0 "),
+    (">", "1. Wet Ankles"),
+  ] {
+    game.press("h")
+    _ = tasks.sleep(100ms)
+    expect_in_half_a_second("showing {shown}", () => {
+      game.press(key)
+      game.wait_for(shown)
+    })
+  }
+
+  game.press("q")
+  game.expect_exit(0)
+}
+
 fn main() {
   play_without_saving()
   kill_and_come_back()
@@ -235,4 +261,5 @@ fn main() {
   quit_among_hints("\x03", 130)
   quit_among_hints("q", 0)
   kill_among_hints()
+  play_among_hints()
 }
