@@ -3,7 +3,7 @@
 import ./attempt { Attempt, Step }
 import ./chart { Chart, Direction }
 import ./logbook { Flaw, Logbook }
-import ./pilot
+import ./pilot { Hint }
 import ./sea { Refusal, Sea }
 import ./voyages { Voyage }
 
@@ -17,10 +17,10 @@ pub type Command =
   | next_voyage
   | previous_voyage
 
-// A hint has the shortest route that's left, if there is one.
 pub type Notice =
   | refused(Refusal)
-  | hint(List<Direction>?)
+  | awaiting_hint
+  | hint(Hint)
   | restart_undone
   | restart_redone
   | nothing_to_redo
@@ -63,6 +63,9 @@ pub type App {
   claim every method {
     every i in 0..@attempts.size { @attempts[i].has_best_as_good_as((old @attempts)[i]) }
   }
+
+  // No hint is ever up for a position that she has left.
+  claim if @notice is some(:hint(hint)) { @attempts.get(@current)?.sea == hint.from }
 
   // Seeing one warning doesn't count for any other.
   claim if @is_warning_seen { @attempts.get(@current)?.warning is not none }
@@ -160,6 +163,17 @@ pub fn App.mark_warning_seen(edit self) {
     == (@attempts.get(@current)?.warning is not none and @quit_question is none and @chosen is none)
 
   @is_warning_seen = @attempt().warning is not none and @quit_question is none and @chosen is none
+}
+
+// The position whose hint she has asked for and not yet been given. Another command drops it.
+pub fn App.wanted_hint(self) -> Sea? {
+  if @notice is some(:awaiting_hint) { @attempt().sea } else { none }
+}
+
+pub fn App.offer_hint(edit self, take hint: Hint) {
+  claim identical(self, App { ..old self, notice: @notice })
+
+  if @wanted_hint() == hint.from { @notice = :hint(hint) }
 }
 
 pub fn App.open_list(edit self) {
@@ -304,9 +318,7 @@ pub fn App.obey(edit self, command: Command) {
       attempt.redo()
     }
     :restart => attempt.restart()
-    :hint => if attempt.outcome() is :underway {
-      @notice = :hint(pilot.shortest_route(attempt.sea))
-    }
+    :hint => if attempt.outcome() is :underway { @notice = :awaiting_hint }
     :next_voyage => @current = (@current + 1) % @attempts.size
     :previous_voyage => @current = (@current - 1).floor_mod(@attempts.size)
   }

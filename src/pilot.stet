@@ -9,6 +9,11 @@ pub fn position(sea: Sea) -> Position {
   Position { giant: sea.giant, things: sea.things, barrels: sea.basins.map(basin => basin.barrels) }
 }
 
+// A position, with the shortest route that's left from it, if there is one.
+pub type Hint { pub readonly from: Sea, pub readonly route: List<Direction>? }
+
+pub fn hint(sea: Sea) -> Hint { Hint { from: sea, route: shortest_route(sea) } }
+
 // Returns none if no route is left. The search is breadth first, and may visit every position.
 pub fn shortest_route(start: Sea) -> List<Direction>? {
   var seen = Set.of([position(start)]), queue = Deque<(Sea, List<Direction>)>()

@@ -5,7 +5,7 @@ import ./logbook { Logbook }
 import ./logbook_file { Clash, LogbookFile }
 
 const save_due = tasks.Notify.new()
-pub const save_ended = tasks.Notify.new()
+const save_ended = tasks.Notify.new()
 
 pub shared port Saves = Progress { offer, retry, due, record, is_failing, why_unsaved }
 
@@ -58,10 +58,12 @@ fn Progress.why_unsaved(self) -> Text? {
   if @latest == @saved and failure.is_file_intact { none } else { failure.reason }
 }
 
-// Runs until it's canceled. Changes that come during a save are all kept by the next one.
-pub fn keep_saving(edit file: LogbookFile?) {
+// Runs until it's canceled, and wakes `redraw` after each save. Changes that come during a save are
+// all kept by the next one.
+pub fn keep_saving(edit file: LogbookFile?, redraw: tasks.Notify) {
   while save_due.wait_for_item(() => Saves.due()) is :ok(logbook) {
     Saves.record(logbook, try_to_save(edit file, logbook))
+    redraw.wake_all()
   }
 }
 

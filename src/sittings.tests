@@ -163,6 +163,18 @@ test "Ctrl-C keeps the steps that arrive with it" {
   })
 }
 
+test "a hint comes when it's ready, even behind the list, but not once she has moved on" {
+  on_a_machine(() => {
+    game = new_game()
+    expect_to_show(game, each("h", "hhh", "hll", "hwhuh"), ["She could finish in 14 steps."])
+    expect_to_show(game, "wh", ["She could finish in 13 steps."])
+    expect_to_show(game, "yh", ["She could finish in 13 steps."])
+    expect not press(game, "uhd").contains("A gull")
+    wait(5s)
+    expect not press(game).contains("A gull")
+  })
+}
+
 test "the guide opens by itself until it has once been closed" {
   on_a_machine(() => {
     quit(launch())

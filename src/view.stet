@@ -265,8 +265,10 @@ fn notice_text(notice: Notice) -> Text {
     :restart_redone => "The restart is redone."
     :nothing_to_redo => "Nothing to redo."
     :new_best(steps, beaten) => "A new best: {steps} beats {beaten}."
-    :hint(none) => "A gull circles, and finds no dry way from here. Undo, or start again."
-    :hint(some(route)) => {
+    :awaiting_hint => ""
+    :hint(hint) => {
+      route = hint.route
+        else return "A gull circles, and finds no dry way from here. Undo, or start again."
       steps = route.size.with_noun("step", "steps")
       "A gull calls, \"Go {route[0].name}!\" She could finish in {steps}."
     }

@@ -29,10 +29,13 @@ fn idle(edit session: ui.Session, edit app: App, wait: Duration) {
   session.advance(left)
 }
 
-// The next frame, after some time has passed and then some keys have arrived together.
+// The next frame, after some time has passed and then some keys have arrived together. A hint
+// that's still wanted after those keys is ready at once.
 fn next_frame(edit session: ui.Session, edit app: App, wait: Duration, typed: Str = "") -> Text {
   idle(edit session, edit app, wait)
   session.send_keys(typed, uses_alt: false)
+  screen = render(edit session, edit app).text()
+  app.offer_hint(pilot.hint(app.wanted_hint() else return screen))
   render(edit session, edit app).text()
 }
 
@@ -552,6 +555,46 @@ test "a hint gives the next step, or says that no way is left" {
 
   // She pushes the stone west, off the island.
   expect screen_after("wdddwddsdsdddsaah").contains("no dry way")
+}
+
+// What may come while a hint is on its way.
+table Meanwhile | keys: Str {
+  ask           | "h"
+  step          | "w"
+  step_back     | "s"
+  undo          | "u"
+  redo          | "x"
+  restart       | "r"
+  next          | ">"
+  come_back     | "><"
+  list_next     | "ls\r"
+  answer        | ""
+}
+
+test "however late a hint comes, it's only shown if it's wanted, and where it was asked for" (
+  events: [Meanwhile; 8],
+) {
+  var app = past_the_guide(), session = ui.Session.new((80, 24))
+  var asked: List<Sea> = [app.attempt().sea]
+  app.obey(:hint)
+  for event in events {
+    session.send_keys(event.keys)
+    before = render(edit session, edit app).text()
+    if event is :ask { asked.push_unique(app.attempt().sea) }
+    if event is not :ask | :answer { expect not before.contains("A gull") }
+    if event is not :answer { continue }
+
+    // Every search that was ever begun ends now.
+    is_wanted = app.wanted_hint() is not none
+    for sea in asked { app.offer_hint(pilot.hint(sea)) }
+    screen = render(edit session, edit app).text()
+    if is_wanted {
+      var fresh = copy app
+      expect screen.contains("A gull") and screen.lines()[20] == play(edit fresh, "><h").lines()[20]
+    } else {
+      expect screen == before
+    }
+  }
 }
 
 test "following the hints wins in par" {

@@ -46,6 +46,15 @@ fn Game.wait_for(edit self, text: Str) {
   }
 }
 
+fn Game.expect_no_hint_for(edit self, time: Duration) {
+  deadline = Clock.monotonic() + time
+  loop {
+    if @screen.frame(0).text().contains("A gull") { panic("it showed {@screen.frame(0).text()}") }
+    output = @next_output(deadline - Clock.monotonic()) catch _ { return }
+    _ = @screen.push(output else panic("it ended"))
+  }
+}
+
 fn Game.expect_exit(self, status: Int) {
   // Read to the end, since it can't end while the terminal's buffer is full.
   while @next_output(10s) is not none {}
@@ -95,7 +104,7 @@ fn play_without_saving() {
   game.press("rwdddwddsdsddss")
   game.wait_for("Delivered")
 
-  // The search for a hint holds up the warning, and this y is typed in the meantime.
+  // This y comes too soon as well, whatever becomes of the hint that's asked for on the way.
   game.press("rdd<h>d")
   _ = tasks.sleep(50ms)
   game.press("y")
@@ -208,8 +217,14 @@ fn quit_among_hints(key: Str, status: Int) {
   var game = Game.new()
   game.wait_for("10. The Promise")
   game.wait_for("Steps 1 ")
+  asked = Clock.monotonic()
   game.press("h")
   game.wait_for("\"Go down!\" She could finish in 43 steps.")
+
+  // This hint is dropped, though there's time for it to be found.
+  game.press("uxhs")
+  game.wait_for("Steps 2 ")
+  game.expect_no_hint_for(2 * (Clock.monotonic() - asked))
   game.press("q")
   game.expect_exit(0)
 }
