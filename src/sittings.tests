@@ -106,6 +106,24 @@ test "what she has redone is saved, and what's waiting to be redone isn't" {
   })
 }
 
+test "a gauge only says up after a step or at a warning, and not in a new sitting" {
+  on_a_machine(() => {
+    first = new_game()
+    expect_to_show(first, "wdddu", ["Steps 3 ", "+0.3 in"])
+    expect not press(first).contains(" up ")
+    expect_to_show(first, "w", ["never to tread on a village"])
+    expect not press(first).contains(" up ")
+    expect_to_show(first, "x", ["+0.6 in up 0.3"])
+    quit(first)
+
+    game = launch()
+    expect press(game).contains("+0.6 in") and not press(game).contains(" up ")
+    expect_to_show(game, "rddd", ["That step would flood", "up 0.8"])
+    expect_to_show(game, "n", ["Steps 2 ", "+0.3 in"])
+    expect not press(game).contains(" up ")
+  })
+}
+
 test "an earlier sitting's play can be undone and redone, restarts included" {
   on_a_machine(() => {
     quit(new_game(), "wdddrdd")

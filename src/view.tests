@@ -472,6 +472,30 @@ test "x puts the water back over the ridge, with the usual news" {
   expect play(edit app, "") == screen_after(">>>ddsssdddww")
 }
 
+// The gauges' words for how far the water has moved.
+fn movements(screen: Str) -> List<Text> {
+  screen.lines()[4..20].filter_map(line => line.cut_text(" in  ").1.map(words => "{words}"))
+}
+
+test "neither an undo nor turning to a voyage tells an earlier step's news, but a redo does" {
+  var app = past_the_guide()
+  undone = play(edit app, ">>>ddsssdddwwuu")
+  words = undone.words().list().join(" ")
+  for phrase in ["Steps 8 ", "Dab Water 7526 barrels", "Salt Pan 414 barrels"] {
+    expect words.contains(phrase)
+  }
+
+  expect undone.lines()[20] == "" and movements(undone).is_empty()
+
+  redone = play(edit app, "x")
+  expect redone.contains("Steps 9 ") and movements(redone) == ["down 1.3", "down 0.2"]
+  expect redone.lines()[20] == "Dab Water gains 14 barrels over the ridge."
+
+  sea = copy app.attempt().sea
+  back = play(edit app, each("><", "ls\rlw\r", "l\r"))
+  expect app.attempt().sea == sea and back.lines()[20] == "" and movements(back).is_empty()
+}
+
 test "x redoes a restart, and u takes it back again" {
   var app = past_the_guide()
   for (typed, steps, level) in [
