@@ -474,7 +474,7 @@ test "x puts the water back over the ridge, with the usual news" {
 
 // The gauges' words for how far the water has moved.
 fn movements(screen: Str) -> List<Text> {
-  screen.lines()[4..20].filter_map(line => line.cut_text(" in  ").1.map(words => "{words}"))
+  screen.lines().filter_map(line => line.cut_text(" in  ").1.map(words => "{words}"))
 }
 
 test "neither an undo nor turning to a voyage tells an earlier step's news, but a redo does" {
@@ -494,6 +494,55 @@ test "neither an undo nor turning to a voyage tells an earlier step's news, but 
   sea = copy app.attempt().sea
   back = play(edit app, each("><", "ls\rlw\r", "l\r"))
   expect app.attempt().sea == sea and back.lines()[20] == "" and movements(back).is_empty()
+}
+
+table Deed  | keys: Str | may_step: Bool | turns: Bool {
+  up        | "w"       | true           | false
+  down      | "s"       | true           | false
+  left      | "a"       | true           | false
+  right     | "d"       | true           | false
+  yes       | "|y"      | true           | false
+  redo      | "x"       | true           | false
+  no        | "n"       | false          | false
+  undo      | "u"       | false          | false
+  restart   | "r"       | false          | false
+  look      | "ll?\rqn" | false          | false
+  come_back | "><"      | false          | true
+  choose    | "l\r"     | false          | true
+}
+
+// The first is beside a flood, and the second beside a spill.
+table Scene | keys: Str {
+  deep      | "dd"
+  ridge     | ">>>ddsssddd"
+}
+
+test "whatever she does, the news and the gauges tell only of what has just happened" (
+  scene: Scene,
+  deeds: [Deed; 12],
+) {
+  var app = past_the_guide()
+  _ = play(edit app, scene.keys)
+
+  // The sea that she has just stepped from, or else the one that she's in.
+  var from = copy app.attempt().past[app.attempt().past.size - 1].from
+  for deed in deeds {
+    was = copy app.attempt()
+    screen = play(edit app, deed.keys)
+    now = app.attempt()
+    if deed.may_step and now.past.size == was.past.size + 1 {
+      from = was.sea
+    } else if deed.turns or now != was {
+      from = now.sea
+    }
+
+    var gauges = Frame.new((80, 24))
+    gauge.draw(edit gauges, now.shown(), from, :true_color)
+    expect movements(screen) == movements(gauges.text())
+    if now.warning is none and now.outcome() is :underway and app.notice is none {
+      expect screen.lines()[20..23].join(" ").trim() == news.between(from, now.sea).join(" ")
+    }
+  }
 }
 
 test "x redoes a restart, and u takes it back again" {
