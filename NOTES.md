@@ -19,6 +19,7 @@
 13. Redo never changes a best, or another voyage.
 14. `q` never quits without asking while a best or a dry position would be lost.
 15. No hint delays a step, a save or quitting, and none is shown for a position that I've left.
+16. What the screen says just happened did just happen.
 
 ## Other rules
 - Levels are counted in tenths of an inch, and a barrel only runs to where it would lie lower. So two basins that are joined over a ridge can differ by a tenth.
@@ -49,6 +50,8 @@
 - The bottom line offers `x` just when it would put something back.
 - The message line is empty until a hint is ready. Another `h`, the list, the guide and the question about quitting leave the search going. Any other command drops it.
 - However many hints have been asked for, `q` and Ctrl-C quit within half a second.
+- A step's news, and the gauges' "up" and "down", belong only to a step that has just been taken or redone. After an undo, a restart, turning down a warning, turning to a voyage (even the same one, from the list) or starting the game, neither shows until the next such step. A warning always shows how far the water would move.
+- A key that changes nothing in the voyage, such as a refused step or a hint, leaves the last step's "up" or "down" on the gauges, and only covers its news with any message of its own.
 - Steps counts only the steps since the start or the restart, and par is judged by that.
 - `q` tries to save, and asks first only if some play is still unsaved, giving the reason. It does so even on the guide, the list or a terminal that's too small. `y` then quits with status 0, and another `q` does nothing. Any other key only returns to the game, even Ctrl-Z or Ctrl-L. Ctrl-C always quits at once.
 - Quitting goes by what the file holds then. If it has been replaced, `q` asks, and no way of quitting writes over it, unless it's the game's own previous save (below). If it has been removed, any way of quitting writes it again, and `q` asks only if that fails.

@@ -34,6 +34,8 @@ pub type App {
   pub readonly current: Size = 0,
   // The answer to the last command, if the sea doesn't show it.
   pub readonly notice: Notice? = none,
+  // Whether she has just taken or redone the current voyage's last step, so that it's news.
+  has_just_stepped: Bool = false,
   // Whether the current voyage's warning has been on the screen. Until then it can't be confirmed.
   pub readonly is_warning_seen: Bool = false,
   // Why some play is unsaved, while the question about quitting is up in place of the game.
@@ -107,6 +109,7 @@ pub fn App.from_logbook(logbook: Logbook, source: ProofOnly<App?> = no_source())
     }
   }
 
+  claim if succeeds { identical(result.before_shown(), result.attempt().sea) }
   claim if source is some(saved) and saved.is_kept_in(logbook) {
     succeeds
       and result.current == saved.current
@@ -145,6 +148,12 @@ pub fn App.logbook(self) -> Logbook {
 
 pub fn App.voyage(self) -> read Voyage { voyages.all[@current] }
 pub fn App.attempt(self) -> read Attempt { @attempts[@current] }
+
+// The sea to compare with the one that's shown, for the news and the gauges. They're the same
+// unless there's a warning, or a step that has just been taken or redone.
+pub fn App.before_shown(self) -> read Sea {
+  if @has_just_stepped { @attempt().before_shown() } else { @attempt().sea }
+}
 
 pub fn App.voyages_won(self) -> Size {
   claim result == @attempts.count(attempt => attempt.best is not none)
@@ -193,9 +202,11 @@ pub fn App.choose(edit self, rows: Int) {
 pub fn App.turn_to_chosen(edit self) {
   claim identical(@attempts, old @attempts) and @chosen is none
   claim @current == (old @chosen else old @current)
+  claim if old @chosen is not none { identical(@before_shown(), @attempt().sea) }
 
   chosen = @chosen.take() else return
   @notice = none
+  @has_just_stepped = false
   @current = chosen
 }
 
@@ -284,6 +295,21 @@ pub fn App.obey(edit self, command: Command) {
     }
   }
 
+  // The screen tells of a step from when it's taken or redone until she moves, undoes or turns
+  // away.
+  claim identical(
+    @before_shown(),
+    if command is :undo | :restart | :next_voyage | :previous_voyage {
+      @attempt().sea
+    } else if @attempt().past.size > (old self).attempt().past.size {
+      (old self).attempt().sea
+    } else if identical(@attempt(), (old self).attempt()) {
+      (old self).before_shown()
+    } else {
+      @attempt().sea
+    },
+  )
+
   if @ignores(command) { return }
 
   // A new best stays up through the keys that do nothing after a win, as one may be held down.
@@ -293,8 +319,10 @@ pub fn App.obey(edit self, command: Command) {
 
   @is_warning_seen = false
   edit attempt = @attempts[@current]
+  steps = attempt.past.size
+  had_warning = attempt.warning is not none
   match command {
-    :go(direction) => if attempt.warning is not none {
+    :go(direction) => if had_warning {
       attempt.undo()
     } else if attempt.outcome() is :underway {
       earlier_best = attempt.best_steps()
@@ -321,6 +349,13 @@ pub fn App.obey(edit self, command: Command) {
     :hint => if attempt.outcome() is :underway { @notice = :awaiting_hint }
     :next_voyage => @current = (@current + 1) % @attempts.size
     :previous_voyage => @current = (@current - 1).floor_mod(@attempts.size)
+  }
+
+  @has_just_stepped = match command {
+    :undo | :restart | :next_voyage | :previous_voyage => false
+    :go(_) | :confirm | :redo | :hint => {
+      @attempt().past.size > steps or (@has_just_stepped and not had_warning)
+    }
   }
 }
 

@@ -188,7 +188,7 @@ fn play_screen(app: App, palette: ColorSupport, is_save_failing: Bool) {
   ui.row(height: :fill, gap: 1, () => {
     map(attempt, palette)
     ui.canvas(width: :fixed(gauge.columns), (edit frame) => {
-      gauge.draw(edit frame, attempt.shown(), attempt.before_shown(), palette)
+      gauge.draw(edit frame, attempt.shown(), app.before_shown(), palette)
     })
   })
 
@@ -251,7 +251,7 @@ fn message(app: App) {
     :underway => if app.notice is some(notice) {
       ui.text(notice_text(notice), style: advice)
     } else {
-      ui.text(news.between(attempt.before_shown(), attempt.sea).join(" "), style: Style {
+      ui.text(news.between(app.before_shown(), attempt.sea).join(" "), style: Style {
         color: :cyan,
       })
     }

@@ -67,6 +67,9 @@ const keys_with_x = "arrows  u undo  x redo  r restart  h hint  < > voyage  l li
 // The same screen, as it is when there's something to redo.
 fn offering_redo(screen: Str) -> Text { screen.replace(usual_keys, keys_with_x) }
 
+// The screen after `dd`, as it is when she comes back to it with no step to tell of.
+fn back_at_the_brink() -> Text { screen_after("dd").replace("  up 0.3", "") }
+
 test "the game opens with the guide, and ? brings it back" {
   var app = App.new()
   opening = play(edit app, "")
@@ -336,8 +339,8 @@ test "holding the key down or pressing Enter leaves the warning up" {
 }
 
 test "a warning can be turned down, and a flood undone" {
-  expect screen_after(into_the_deep + each("n", "u", "a", "w", "\x1b")) == screen_after("dd")
-  expect screen_after(into_the_deep + each("yu", "yddu")) == offering_redo(screen_after("dd"))
+  expect screen_after(into_the_deep + each("n", "u", "a", "w", "\x1b")) == back_at_the_brink()
+  expect screen_after(into_the_deep + each("yu", "yddu")) == offering_redo(back_at_the_brink())
 }
 
 test "she takes no more steps once a voyage is won or flooded" {
@@ -424,7 +427,7 @@ test "undoing a restart brings back neither a warning nor a flood" {
   expect stands_at(screen_after(into_the_deep + "y"), 3, "+1.1")
 
   screen = screen_after(into_the_deep + each("y", "") + "ru" + each("", "|y|"))
-  expect stands_at(screen, 2, "+0.3") and screen.lines()[..20] == screen_after("dd").lines()[..20]
+  expect stands_at(screen, 2, "+0.3") and screen.lines()[..20] == back_at_the_brink().lines()[..20]
   expect not screen.contains("flood")
 }
 
@@ -683,13 +686,13 @@ test "following the hints wins in par" {
 
 test "each voyage keeps its place while another is on the screen" {
   expect screen_after("<").contains("10. The Promise")
-  expect screen_after("dd>w<") == screen_after("dd")
+  expect screen_after("dd>w<") == back_at_the_brink()
 }
 
 test "n only means no, and p does nothing" {
-  expect screen_after("ddd" + each("", "|") + "nn" + each("", "p")) == screen_after("dd")
+  expect screen_after("ddd" + each("", "|") + "nn" + each("", "p")) == back_at_the_brink()
   expect screen_after("dddnn<").contains("10. The Promise")
-  expect screen_after("dddnn<.") == screen_after("dd")
+  expect screen_after("dddnn<.") == back_at_the_brink()
 
   before = each("", "h", shortest_win, into_the_deep + "y")
   expect screen_after(before + each("n", "p")) == screen_after(before)
