@@ -193,6 +193,20 @@ test "a hint comes when it's ready, even behind the list, but not once she has m
   })
 }
 
+test "an arrow that arrives in two pieces never steps the wrong way" {
+  gap = each(100ms, 500ms)
+  (front, back) = each(("\x1b[", ""), ("\x1b", "["), ("\x1bO", ""), ("\x1b", "O"))
+  on_a_machine(() => {
+    game = new_game()
+    expect_to_show(game, "wdu", ["Steps 1 ", "x redo"])
+    game.type_text(front)
+    wait(gap)
+    screen = press(game, back + each("D", "A"))
+    expect screen.contains("Steps 1 ") and screen.contains("x redo")
+    expect_to_show(game, "D", ["Steps 2 "])
+  })
+}
+
 test "the guide opens by itself until it has once been closed" {
   on_a_machine(() => {
     quit(launch())
