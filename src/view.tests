@@ -1,5 +1,5 @@
 // A Session runs the view with no terminal.
-import extra/tui { Frame }
+import extra/tui { Frame, InputParser }
 import ./chart { Direction }
 import ./helpers
 import ./pilot
@@ -711,6 +711,72 @@ test "capital letters do what small ones do" {
 
   typed = each("w", "a", "s", "d", "du", "dr", "h", "ddd|n", "ddd|y", "ddd|d", "dddy")
   expect screen_after(typed.upper_ascii()) == screen_after(typed)
+}
+
+// The game a second after these pieces of input, each of which is followed by its gap. As in the
+// real game, the parser gives up waiting for the rest of a key when its time runs out.
+fn after_pieces(take app: App, pieces: [(Str, Duration)]) -> App {
+  var session = ui.Session.new((80, 24)), parser = InputParser.new(100)
+  _ = render(edit session, edit app)
+  for (piece, gap) in pieces {
+    parser.push(piece.bytes)
+    hand_on(edit parser, edit session, edit app)
+    patience = parser.next_timeout() else gap
+    idle(edit session, edit app, min(patience, gap))
+    if patience < gap {
+      parser.flush()
+      hand_on(edit parser, edit session, edit app)
+      idle(edit session, edit app, gap - patience)
+    }
+  }
+
+  _ = next_frame(edit session, edit app, 1s)
+  app
+}
+
+fn hand_on(edit parser: InputParser, edit session: ui.Session, edit app: App) {
+  while parser.next_without_alt() is some(event) { session.send_event(event) }
+  _ = render(edit session, edit app)
+}
+
+test "on any screen, an arrow in pieces works, is dropped, or only counts as Escape" {
+  set_time_limit(120s)
+  var app = past_the_guide()
+  _ = play(edit app, each("wdu", "ddd", "wdl", "wd?", "wdq"))
+
+  // The last is an arrow with Ctrl held.
+  (opening, modifiers) = each(("[", ""), ("O", ""), ("[", "1;5"))
+  ending = modifiers + each("A", "B", "C", "D")
+  allowed = ["\x1b{opening}{ending}", "", "\x1b"].map(keys => after_pieces(app, [(keys, 1s)]))
+  for (first, second) in [
+    (0ms, 60ms),
+    (0ms, 1s),
+    (30ms, 100ms),
+    (60ms, 0ms),
+    (500ms, 500ms),
+    (1s, 0ms),
+  ] {
+    expect allowed.has(after_pieces(app, [("\x1b", first), (opening, second), (ending, 1s)]))
+  }
+}
+
+test "a capital still works unless it ends an arrow that began within a second" {
+  (front, gap, capital) = each(
+    ("\x1b", 100ms, "D"),
+    ("[", 100ms, "D"),
+    ("O", 100ms, "A"),
+    ("\x1b[", 1100ms, "D"),
+    ("\x1bO", 1100ms, "A"),
+    ("\x1b[", 100ms, "W"),
+    ("\x1b[", 100ms, "d"),
+    ("\x1b[C", 0ms, "D"),
+    ("\x1b\x1b[A", 0ms, "D"),
+  )
+
+  app = past_the_guide()
+  before = after_pieces(app, [(front, 1s)])
+  after = after_pieces(app, [(front, gap), (capital, 0ms)])
+  expect after != before and after == after_pieces(before, [(capital, 0ms)])
 }
 
 // The words in each of the list's rows, with one space between them.
