@@ -207,6 +207,16 @@ test "an arrow that arrives in two pieces never steps the wrong way" {
   })
 }
 
+test "an arrow has one second to arrive, and after that a capital is a capital" {
+  (gap, steps) = each((990ms, "Steps 0 "), (1100ms, "Steps 1 "))
+  on_a_machine(() => {
+    game = new_game()
+    game.type_text("\x1b[")
+    wait(gap)
+    expect_to_show(game, "D", [steps])
+  })
+}
+
 test "the guide opens by itself until it has once been closed" {
   on_a_machine(() => {
     quit(launch())

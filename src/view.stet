@@ -11,6 +11,7 @@ import ./guide
 import ./news
 import ./pilot
 import ./sea { Sea }
+import ./split_arrow
 import ./voyage_list
 
 const min_columns = 80
@@ -62,6 +63,7 @@ pub fn show(
   // A search can take seconds, and every key, frame and save would wait for it.
   claim never uses pilot.shortest_route
 
+  split_arrow.drop_last_byte()
   read_quit_keys(edit app, finish_saving)
   ui.with_size((columns, rows) => {
     if app.quit_question is some(reason) { return quit_question(reason) }
