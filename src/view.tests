@@ -129,6 +129,15 @@ test "u and Backspace each take back one step" {
   expect screen_after("dd" + each("u", "\x7f")) == offering_redo(screen_after("d"))
 }
 
+test "Backspace undoes where it sends Ctrl-H, and h is still a hint" {
+  undone = screen_after("wd\x08")
+  expect undone.contains("Steps 1 ") and not undone.contains("A gull")
+  expect screen_after("wd\x08x").contains("Steps 2 ")
+
+  hinted = screen_after("wd" + each("h", "H"))
+  expect hinted.contains("Steps 2 ") and hinted.contains("A gull")
+}
+
 test "the screen tells the news of the last step, and not an older refusal or hint" {
   screen = screen_after(">" + each("a", "h") + "dd")
   expect screen.lines()[20] == "The millstone rumbles aboard."
