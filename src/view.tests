@@ -294,6 +294,19 @@ test "however the keys are bunched, a flood only follows a frame with its warnin
   }
 }
 
+test "after any keys, both of the bytes that Backspace may send do just what u does" (
+  pressed: [Typed; 8],
+) {
+  var app = past_the_guide()
+  _ = play(edit app, "dd" + pressed.map(each => each.key).join("") + "|")
+  var undone = copy app
+  screen = play(edit undone, "u")
+  for byte in ["\x7f", "\x08"] {
+    var erased = copy app
+    expect play(edit erased, byte) == screen and erased == undone
+  }
+}
+
 // What a player can do about the warning on the first voyage, and still have one to answer.
 table Move   | typed: Str | is_new_warning: Bool {
   hold_key   | "d"        | false
