@@ -47,9 +47,13 @@ const keys: List<(Key, Command)> = [
   (:char(','), :previous_voyage),
 ]
 
-// A capital letter counts as the small one, since Caps Lock may be on.
+// Whether this key is pressed, in any of the forms that a terminal may give it.
 fn is_pressed(key: Key) -> Bool {
-  ui.is_pressed(key) or (key is :char(letter) and ui.is_pressed(:char(letter.upper_ascii())))
+  ui.is_pressed(key) or match key {
+    :char(letter) => ui.is_pressed(:char(letter.upper_ascii()))  // Caps Lock may be on.
+    :backspace => ui.is_pressed(:char('h'), mods: :ctrl)
+    else => false
+  }
 }
 
 // This runs again after every key or timer, so it changes the state only inside a handler.
