@@ -1,7 +1,7 @@
 # Notes
 
 ## Open questions about the spec
-- Should `x` redo a flood that was undone? Rule 12 says so, but rule 4 forbids it, and rule 4 is kept. `x` brings back that step's warning, and `y` then gives back the flood exactly.
+- Should other keys that arrive in pieces be dropped, as arrows are? The last byte of a split F2, F3 or F4 still counts as `Q`, `R` or `S`, and that of Home as `H`. The game has no use for those keys, and dropping more capitals could lose ones that were typed.
 
 ## Rules that must always hold
 1. No water is ever made or lost. It's counted in whole barrels.
@@ -15,7 +15,7 @@
 9. Quitting and starting again gives back every best and every dry position exactly, water and undo included.
 10. A best only ever falls, and only by a win with every doorstep dry.
 11. Whatever a logbook holds, opening it never floods a village, or makes or loses water, a stone or a barge.
-12. Redo gives back exactly what undo took away, water included. A flood comes back only as its warning, because of rule 4.
+12. Redo gives back exactly what undo took away, water included. A flood comes back only as its warning, because of rule 4, and `y` then gives it back exactly.
 13. Redo never changes a best, or another voyage.
 14. `q` never quits without asking while a best or a dry position would be lost.
 15. No hint delays a step, a save or quitting, and none is shown for a position that I've left.
@@ -62,7 +62,7 @@
 - The guide opens by itself only when there's no logbook. One is first written when the guide is closed.
 - A warning or a flood isn't saved. That voyage opens at the dry position just before that step.
 - What has been redone is saved like any other play. What's still waiting to be redone isn't saved.
-- Closing the terminal or killing the game, even during a save, loses at most the last second's play.
+- Closing the terminal or killing the game, even during a save, loses at most the last second's play. Play that's unsaved at Ctrl-Z may stay so for as long as the game is stopped.
 - With 10,000 steps to undo, starting takes under a second and the keys don't lag.
 - After a save fails, play goes on, and the screen says "Not saved" until one succeeds. The game tries again at each change and on quitting. It starts even if there's no place that it can write.
 - A logbook is refused if it can't be read, is empty, cut short or some other file, holds a position that dry steps can't reach or a best that no dry route gives, or is in use by another game. The game prints one line with the path and what's wrong, exits with status 1, and leaves the file untouched.

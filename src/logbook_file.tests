@@ -53,6 +53,13 @@ test "a file where a folder should be only stops the saves" {
   expect found is none and file.save(at_voyage(1)) fails io.Error { .. }
 }
 
+test "a missing folder behind a link isn't made" {
+  file_details.make_symlink("sync/ann", "link")
+  var (file, found) = open(Place { folder: ".", path: "link" })
+  expect found is none and file.save(at_voyage(1)) fails io.Error { .. }
+  expect not io.exists("sync")
+}
+
 test "a game that started with no lock never saves over another's logbook" {
   io.make_folders("state/books")
   file_details.chmod("state/books", 0o555)

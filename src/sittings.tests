@@ -235,6 +235,16 @@ test "the logbook goes where --logbook or XDG_STATE_HOME says, in folders that a
   })
 }
 
+test "LOCALAPPDATA counts on any system, and a relative XDG_STATE_HOME is used as given" {
+  (state_home, path) =
+    each(("OTHER=", "/apps/wading/logbook"), ("XDG_STATE_HOME=here", "here/wading/logbook"))
+
+  on_a_machine(["HOME=/home/ann", "LOCALAPPDATA=/apps", state_home], () => {
+    quit(new_game(), "dd")
+    expect read_file_bytes(path) is not none and read_file_bytes(usual_logbook) is none
+  })
+}
+
 test "a second game on a logbook is refused, but one on another logbook plays beside the first" {
   on_a_machine(() => {
     first = new_game()
