@@ -395,6 +395,7 @@ type Happening = plays | undoes_and_redoes | restored | overwritten | removed | 
 
 test "whatever happens to the logbook, q asks, or the next start gives back all her play" {
   set_time_limit(120s)
+  run_as_written()  // The shorter tests above try this code with damaged inputs.
   happenings = List.filled_by(3, _ => each(Happening.all))
   on_a_machine(() => {
     game = new_game()

@@ -222,8 +222,11 @@ fn quit_among_hints(key: Str, status: Int) {
   game.wait_for("\"Go down!\" She could finish in 43 steps.")
 
   // This hint is dropped, though there's time for it to be found.
-  game.press("uxhs")
-  game.wait_for("Steps 2 ")
+  for (keys, shown) in [("u", "Steps 0 "), ("x", "Steps 1 "), ("hs", "Steps 2 ")] {
+    game.press(keys)
+    game.wait_for(shown)
+  }
+
   game.expect_no_hint_for(2 * (Clock.monotonic() - asked))
   game.press("q")
   game.expect_exit(0)
