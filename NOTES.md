@@ -1,8 +1,5 @@
 # Notes
 
-## Open questions about the spec
-- Should other keys that arrive in pieces be dropped, as arrows are? The last byte of a split F2, F3 or F4 still counts as `Q`, `R` or `S`, and that of Home as `H`. The game has no use for those keys, and dropping more capitals could lose ones that were typed.
-
 ## Rules that must always hold
 1. No water is ever made or lost. It's counted in whole barrels.
 2. Water crosses a ridge only when it has risen above it, and then it does cross.
