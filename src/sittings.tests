@@ -193,6 +193,16 @@ test "a hint comes when it's ready, even behind the list, but not once she has m
   })
 }
 
+test "a hint that's found behind the guide is there when that's closed" {
+  on_a_machine(() => {
+    game = new_game()
+    expect_to_show(game, "<", ["10. The Promise"])
+    expect_to_show(game, "h?", [guide_title])
+    wait(5s)
+    expect_to_show(game, "\r", ["She could finish in 42 steps."])
+  })
+}
+
 test "an arrow that arrives in two pieces never steps the wrong way" {
   gap = each(100ms, 500ms)
   (front, back) = each(("\x1b[", ""), ("\x1b", "["), ("\x1bO", ""), ("\x1b", "O"))
@@ -214,6 +224,17 @@ test "an arrow has one second to arrive, and after that a capital is a capital" 
     game.type_text("\x1b[")
     wait(gap)
     expect_to_show(game, "D", [steps])
+  })
+}
+
+test "only arrows are guarded, so an F3 that arrives in pieces counts as R" {
+  on_a_machine(() => {
+    game = new_game()
+    expect_to_show(game, "wd", ["Steps 2 "])
+    game.type_text("\x1bO")
+    wait(100ms)
+    expect_to_show(game, "R", ["Steps 0 "])
+    expect_to_show(game, "u", ["Steps 2 ", "The restart is undone."])
   })
 }
 

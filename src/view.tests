@@ -86,6 +86,14 @@ test "the guide's pages turn both ways, and Enter starts play from either" {
   expect screen_after(each("?", "?>") + "\r") == screen_after("")
 }
 
+test "Space, Escape and ? each close the guide's second page" {
+  var app = App.new()
+  expect play(edit app, ">").contains("< first page")
+
+  screen = play(edit app, each(" ", "\x1b", "?"))
+  expect screen.starts_with("1. Wet Ankles") and screen.contains("Steps 0 ")
+}
+
 // Each name in the guide, and something in the bottom row of its picture.
 const pictures: List<(Text, Text)> = [
   ("The giant", "▟█▙"),
@@ -521,6 +529,26 @@ test "neither an undo nor turning to a voyage tells an earlier step's news, but 
   expect app.attempt().sea == sea and back.lines()[20] == "" and movements(back).is_empty()
 }
 
+test "a refusal and a hint leave the last step's movement showing, but the list doesn't" {
+  var app = past_the_guide()
+  refused = play(edit app, "wdddwa")
+  expect stands_at(refused, 5, "+0.3") and movements(refused) == ["down 0.3"]
+  expect refused.lines()[20] == "She's careful never to tread on a village."
+
+  hinted = play(edit app, "h")
+  expect hinted.lines()[20] == "A gull calls, \"Go right!\" She could finish in 9 steps."
+  expect movements(hinted) == ["down 0.3"]
+
+  back = play(edit app, "l\r")
+  expect stands_at(back, 5, "+0.3") and movements(back).is_empty() and back.lines()[20] == ""
+}
+
+test "a barge that grounds as it's pushed is marked as stuck, with no news" {
+  screen = screen_after("<wdwdsswddddwasdddswaaaaaaaasdsdawdwwdd")
+  expect screen.contains("Steps 38 ") and screen.contains("stuck")
+  expect screen.lines()[20..23].all(line => line.is_blank())
+}
+
 table Deed  | keys: Str | may_step: Bool | turns: Bool {
   up        | "w"       | true           | false
   down      | "s"       | true           | false
@@ -837,6 +865,18 @@ test "other keys do nothing in the list, and a hint doesn't follow her to anothe
   expect screen_after("ddl{key}") == screen_after("ddl")
   expect screen_after("ddhl{key}l") == screen_after("ddh")
   expect screen_after("hls\r") == screen_after(">")
+}
+
+test "the bottom line gives the keys for a warning, a flood and a win, and y moves no other" {
+  var app = past_the_guide()
+  for (typed, line) in [
+    ("ddd", "             n step back   < > voyage   l list   q quit"),
+    ("|", "y flood it   n step back   < > voyage   l list   q quit"),
+    ("y", "u undo   r restart   < > voyage   l list   q quit"),
+    ("r" + shortest_win, "Enter next voyage   u undo   r restart   < > voyage   l list   q quit"),
+  ] {
+    expect play(edit app, typed).lines()[23] == line
+  }
 }
 
 test "the bottom line always offers the list, and fits" {
