@@ -58,6 +58,7 @@ pub type App {
   }
 
   claim @attempts.size == voyages.all.size and @current < @attempts.size
+  claim if @has_just_stepped { @attempts.get(@current)?.warning is none }
   claim if @chosen is some(chosen) { chosen < @attempts.size }
   claim every i, attempt in @attempts { identical(attempt.start(), first_sea(voyages.all[i])) }
 
@@ -152,7 +153,8 @@ pub fn App.attempt(self) -> read Attempt { @attempts[@current] }
 // The sea to compare with the one that's shown, for the news and the gauges. They're the same
 // unless there's a warning, or a step that has just been taken or redone.
 pub fn App.before_shown(self) -> read Sea {
-  if @has_just_stepped { @attempt().before_shown() } else { @attempt().sea }
+  attempt = @attempt()
+  if @has_just_stepped and attempt.past.last() is some(step) { step.from } else { attempt.sea }
 }
 
 pub fn App.voyages_won(self) -> Size {
@@ -204,10 +206,7 @@ pub fn App.turn_to_chosen(edit self) {
   claim @current == (old @chosen else old @current)
   claim if old @chosen is not none { identical(@before_shown(), @attempt().sea) }
 
-  chosen = @chosen.take() else return
-  @notice = none
-  @has_just_stepped = false
-  @current = chosen
+  if @chosen.take() is some(chosen) { @turn_to(chosen) }
 }
 
 pub fn App.close_list(edit self) {
@@ -310,67 +309,106 @@ pub fn App.obey(edit self, command: Command) {
     },
   )
 
-  if @ignores(command) { return }
-
-  // A new best stays up through the keys that do nothing after a win, as one may be held down.
-  if not (@notice is some(:new_best(_, _)) and command is :go(_) | :confirm | :hint) {
-    @notice = none
-  }
-
-  @is_warning_seen = false
-  edit attempt = @attempts[@current]
-  steps = attempt.past.size
-  had_warning = attempt.warning is not none
   match command {
-    :go(direction) => if had_warning {
-      attempt.undo()
-    } else if attempt.outcome() is :underway {
-      earlier_best = attempt.best_steps()
-      attempt.step(direction) catch refusal { @notice = :refused(refusal) }
-      if earlier_best is some(beaten) and attempt.best_steps() != beaten {
-        @notice = :new_best(attempt.past.size, beaten)
-      }
-    }
-    :confirm => attempt.confirm()
-    :undo => {
-      if attempt.is_just_restarted() { @notice = :restart_undone }
-      attempt.undo()
-    }
-    :redo => {
-      @notice = match attempt.next_redo() {
-        none => :nothing_to_redo
-        some(:restart) => :restart_redone
-        some(:step(_)) => none
-      }
-
-      attempt.redo()
-    }
-    :restart => attempt.restart()
-    :hint => if attempt.outcome() is :underway { @notice = :awaiting_hint }
-    :next_voyage => @current = (@current + 1) % @attempts.size
-    :previous_voyage => @current = (@current - 1).floor_mod(@attempts.size)
-  }
-
-  @has_just_stepped = match command {
-    :undo | :restart | :next_voyage | :previous_voyage => false
-    :go(_) | :confirm | :redo | :hint => {
-      @attempt().past.size > steps or (@has_just_stepped and not had_warning)
-    }
+    :go(direction) => @go(direction)
+    :confirm => @confirm()
+    :undo => @undo()
+    :redo => @redo()
+    :restart => @restart()
+    :hint => @ask_for_hint()
+    :next_voyage => @turn_to((@current + 1) % @attempts.size)
+    :previous_voyage => @turn_to((@current - 1).floor_mod(@attempts.size))
   }
 }
 
-fn App.ignores(self, command: Command) -> Bool {
-  match command {
+fn App.go(edit self, direction: Direction) {
+  if @attempt().warning is some(warning) {
     // A key that's held down mustn't dismiss the warning that it brought up.
-    :go(direction) => @attempt().warning?.direction == direction
-    :confirm => @has_unseen_warning()
-    // The search can take most of a second, so a key that's held down mustn't repeat it.
-    :hint => @notice is some(:hint(_)) or @attempt().warning is not none
-    // A warning, a flood or a win keeps its message if there's nothing to put back.
-    :redo => @attempt().next_redo() is none
-      and (@attempt().warning is not none or @attempt().outcome() is not :underway)
-    :undo | :restart | :next_voyage | :previous_voyage => false
+    if direction != warning.direction { @undo() }
+    return
   }
+
+  if @attempt().outcome() is not :underway { return @dismiss_notice() }
+
+  edit attempt = @attempts[@current]
+  earlier_best = attempt.best_steps()
+  attempt.step(direction) catch refusal {
+    @notice = :refused(refusal)
+    return
+  }
+
+  @has_just_stepped = attempt.warning is none
+  @notice = if earlier_best is some(beaten) and attempt.best_steps() != beaten {
+    :new_best(attempt.past.size, beaten)
+  } else {
+    none
+  }
+}
+
+fn App.confirm(edit self) {
+  if @attempt().warning is none { return @dismiss_notice() }
+  if not @is_warning_seen { return }
+
+  @leave_position()
+  @attempts[@current].confirm()
+  @has_just_stepped = true
+}
+
+fn App.undo(edit self) {
+  @leave_position()
+  if @attempt().is_just_restarted() { @notice = :restart_undone }
+  @attempts[@current].undo()
+}
+
+fn App.redo(edit self) {
+  move = @attempt().next_redo() else {
+    // A warning, a flood or a win keeps its own message.
+    if @attempt().warning is none and @attempt().outcome() is :underway {
+      @notice = :nothing_to_redo
+    }
+
+    return
+  }
+
+  @leave_position()
+  @attempts[@current].redo()
+  match move {
+    :step(_) => @has_just_stepped = @attempt().warning is none
+    :restart => @notice = :restart_redone
+  }
+}
+
+fn App.restart(edit self) {
+  @leave_position()
+  @attempts[@current].restart()
+}
+
+fn App.ask_for_hint(edit self) {
+  if @attempt().warning is not none { return }
+  if @attempt().outcome() is not :underway { return @dismiss_notice() }
+
+  // The search can take most of a second, so a key that's held down mustn't repeat it.
+  if @notice is not some(:hint(_)) { @notice = :awaiting_hint }
+}
+
+fn App.turn_to(edit self, voyage: Size) {
+  require voyage < @attempts.size
+
+  @leave_position()
+  @current = voyage
+}
+
+// Forgets all that belongs to the position on the screen, before that changes.
+fn App.leave_position(edit self) {
+  @notice = none
+  @has_just_stepped = false
+  @is_warning_seen = false
+}
+
+// This is all that a command does when it has nothing to act on. A new best stays up, since the key
+// that won may still be held down.
+fn App.dismiss_notice(edit self) {
+  if @notice is not some(:new_best(_, _)) { @notice = none }
 }
 
 // Quitting loses nothing: a logbook's bytes give back the current voyage, and every voyage as it

@@ -127,11 +127,6 @@ pub fn Attempt.shown(self) -> read Sea {
   if @warning is some(warning) { warning.sea } else { @sea }
 }
 
-// The sea one step before the one that's shown. At the start, they're the same.
-pub fn Attempt.before_shown(self) -> read Sea {
-  if @warning is none and not @past.is_empty() { @past[@past.size - 1].from } else { @sea }
-}
-
 // Whether this is `before` with that step taken, or held as a warning if it floods a village.
 pub spec fn Attempt.is_one_step_on(self, before: Attempt, direction: Direction) -> Bool {
   some((giant, things)) = before.sea.places_after(direction) else return false
