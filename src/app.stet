@@ -1,6 +1,6 @@
 // The whole game, and what each of the player's commands does to it. This module knows nothing
 // about the screen.
-import ./attempt { Attempt, Step }
+import ./attempt { Attempt }
 import ./chart { Chart, Direction }
 import ./logbook { Flaw, Logbook }
 import ./pilot { Hint }
@@ -48,17 +48,17 @@ pub type App {
   // A village is only ever flooded by a warning that has been seen, and just as it showed.
   claim every method {
     @attempts.size == old @attempts.size and every i in 0..@attempts.size {
-      if (old @attempts)[i].sea.are_doorsteps_dry() and not @attempts[i].sea.are_doorsteps_dry() {
+      if (old @attempts)[i].track.sea.are_doorsteps_dry()
+          and not @attempts[i].track.sea.are_doorsteps_dry() {
         old @is_warning_seen
           and i == old @current
           and (old @attempts)[i].warning is some(warning)
-          and identical(@attempts[i].sea, warning.sea)
+          and identical(@attempts[i].track.sea, warning.sea)
       }
     }
   }
 
   claim @attempts.size == voyages.all.size and @current < @attempts.size
-  claim if @has_just_stepped { @attempts.get(@current)?.warning is none }
   claim if @chosen is some(chosen) { chosen < @attempts.size }
   claim every i, attempt in @attempts { identical(attempt.start(), first_sea(voyages.all[i])) }
 
@@ -68,7 +68,10 @@ pub type App {
   }
 
   // No hint is ever up for a position that she has left.
-  claim if @notice is some(:hint(hint)) { @attempts.get(@current)?.sea == hint.from }
+  claim if @notice is some(:hint(hint)) { @attempts.get(@current)?.track.sea == hint.from }
+
+  // A warning ends the news of the step before it.
+  claim if @has_just_stepped { @attempts.get(@current)?.warning is none }
 
   // Seeing one warning doesn't count for any other.
   claim if @is_warning_seen { @attempts.get(@current)?.warning is not none }
@@ -85,7 +88,9 @@ pub type App {
 fn first_sea(voyage: Voyage) -> Sea { Sea.new(Chart.new(voyage.plan)) }
 
 pub fn App.new() -> App {
-  claim every attempt in result.attempts { attempt.past.is_empty() and attempt.warning is none }
+  claim every attempt in result.attempts {
+    attempt.track.past.is_empty() and attempt.warning is none
+  }
 
   App { attempts: voyages.all.map(voyage => Attempt.new(first_sea(voyage))) }
 }
@@ -104,13 +109,13 @@ pub fn App.from_logbook(logbook: Logbook, source: ProofOnly<App?> = no_source())
   // Whatever it holds, no village is flooded, and no water, stone or barge is made or lost.
   claim if succeeds {
     result.attempts.size == voyages.all.size and every i, attempt in result.attempts {
-      (i >= logbook.entries.size or attempt.sea.are_doorsteps_dry())
+      (i >= logbook.entries.size or attempt.track.sea.are_doorsteps_dry())
         and attempt.warning is none
-        and attempt.sea.has_same_stock(first_sea(voyages.all[i]))
+        and attempt.track.sea.has_same_stock(first_sea(voyages.all[i]))
     }
   }
 
-  claim if succeeds { identical(result.before_shown(), result.attempt().sea) }
+  claim if succeeds { identical(result.before_shown(), result.attempt().track.sea) }
   claim if source is some(saved) and saved.is_kept_in(logbook) {
     succeeds
       and result.current == saved.current
@@ -126,10 +131,10 @@ pub fn App.from_logbook(logbook: Logbook, source: ProofOnly<App?> = no_source())
   for index, entry in logbook.entries {
     invariant every i in index..attempts.size { identical(attempts[i], fresh[i]) }
     invariant every i in 0..index {
-      attempts[i].sea.are_doorsteps_dry()
+      attempts[i].track.sea.are_doorsteps_dry()
         and attempts[i].warning is none
-        and attempts[i].sea.has_same_stock(fresh[i].sea)
-        and identical(attempts[i].start(), fresh[i].sea)
+        and attempts[i].track.sea.has_same_stock(fresh[i].track.sea)
+        and identical(attempts[i].start(), fresh[i].track.sea)
     }
 
     invariant if source is some(saved) and saved.is_kept_in(logbook) {
@@ -137,7 +142,7 @@ pub fn App.from_logbook(logbook: Logbook, source: ProofOnly<App?> = no_source())
     }
 
     attempts[index] =
-      Attempt.from_entry(attempts[index].sea, entry, proof_only(source?.attempts.get(index)))
+      Attempt.from_entry(attempts[index].track.sea, entry, proof_only(source?.attempts.get(index)))
   }
 
   App { attempts, current: logbook.current, guide_page: none }
@@ -154,7 +159,11 @@ pub fn App.attempt(self) -> read Attempt { @attempts[@current] }
 // unless there's a warning, or a step that has just been taken or redone.
 pub fn App.before_shown(self) -> read Sea {
   attempt = @attempt()
-  if @has_just_stepped and attempt.past.last() is some(step) { step.from } else { attempt.sea }
+  if @has_just_stepped and attempt.track.past.last() is some(step) {
+    step.from
+  } else {
+    attempt.track.sea
+  }
 }
 
 pub fn App.voyages_won(self) -> Size {
@@ -178,7 +187,7 @@ pub fn App.mark_warning_seen(edit self) {
 
 // The position whose hint she has asked for and not yet been given. Another command drops it.
 pub fn App.wanted_hint(self) -> Sea? {
-  if @notice is some(:awaiting_hint) { @attempt().sea } else { none }
+  if @notice is some(:awaiting_hint) { @attempt().track.sea } else { none }
 }
 
 pub fn App.offer_hint(edit self, take hint: Hint) {
@@ -204,7 +213,7 @@ pub fn App.choose(edit self, rows: Int) {
 pub fn App.turn_to_chosen(edit self) {
   claim identical(@attempts, old @attempts) and @chosen is none
   claim @current == (old @chosen else old @current)
-  claim if old @chosen is not none { identical(@before_shown(), @attempt().sea) }
+  claim if old @chosen is not none { identical(@before_shown(), @attempt().track.sea) }
 
   if @chosen.take() is some(chosen) { @turn_to(chosen) }
 }
@@ -241,18 +250,16 @@ spec fn is_obeyed(
   before: Attempt,
   after: Attempt,
 ) -> Bool {
-  is_over = not before.sea.are_doorsteps_dry() or before.sea.is_every_mill_supplied()
+  is_over = not before.track.sea.are_doorsteps_dry() or before.track.sea.is_every_mill_supplied()
   match (command, before.warning) {
     (:go(direction), some(warning)) if direction != warning.direction => after.is_undone(before)
-    (:go(direction), none) if not is_over and before.sea.places_after(direction) is not none => {
+    (:go(direction), none)
+        if not is_over and before.track.sea.places_after(direction) is not none => {
       after.is_one_step_on(before, direction)
     }
     (:confirm, some(warning)) if is_warning_seen => {
-      identical(after.sea, warning.sea)
-        and identical(
-          after.past,
-          before.past + [Step { from: before.sea, direction: warning.direction }],
-        )
+      identical(after.track.sea, warning.sea)
+        and after.track.continues(before.track, warning.direction)
         and identical(after.set_aside, before.set_aside)
         and after.undone.is_empty()
         and after.warning is none
@@ -268,11 +275,12 @@ pub fn App.obey(edit self, command: Command) {
   // A village is only ever flooded by confirming the warning on the screen.
   claim @attempts.size == old @attempts.size
   claim every i in 0..@attempts.size {
-    if (old @attempts)[i].sea.are_doorsteps_dry() and not @attempts[i].sea.are_doorsteps_dry() {
+    if (old @attempts)[i].track.sea.are_doorsteps_dry()
+        and not @attempts[i].track.sea.are_doorsteps_dry() {
       command is :confirm
         and i == old @current
         and (old @attempts)[i].warning is some(warning)
-        and identical(@attempts[i].sea, warning.sea)
+        and identical(@attempts[i].track.sea, warning.sea)
     }
   }
 
@@ -299,13 +307,13 @@ pub fn App.obey(edit self, command: Command) {
   claim identical(
     @before_shown(),
     if command is :undo | :restart | :next_voyage | :previous_voyage {
-      @attempt().sea
-    } else if @attempt().past.size > (old self).attempt().past.size {
-      (old self).attempt().sea
+      @attempt().track.sea
+    } else if @attempt().track.past.size > (old self).attempt().track.past.size {
+      (old self).attempt().track.sea
     } else if identical(@attempt(), (old self).attempt()) {
       (old self).before_shown()
     } else {
-      @attempt().sea
+      @attempt().track.sea
     },
   )
 
@@ -339,7 +347,7 @@ fn App.go(edit self, direction: Direction) {
 
   @has_just_stepped = attempt.warning is none
   @notice = if earlier_best is some(beaten) and attempt.best_steps() != beaten {
-    :new_best(attempt.past.size, beaten)
+    :new_best(attempt.steps(), beaten)
   } else {
     none
   }
@@ -400,6 +408,13 @@ fn App.turn_to(edit self, voyage: Size) {
 
 // Forgets all that belongs to the position on the screen, before that changes.
 fn App.leave_position(edit self) {
+  claim identical(self, App {
+    ..old self,
+    notice: none,
+    has_just_stepped: false,
+    is_warning_seen: false,
+  })
+
   @notice = none
   @has_just_stepped = false
   @is_warning_seen = false

@@ -4,35 +4,10 @@ part attempt_entry
 
 import ./chart { Direction }
 import ./sea { Sea }
+import ./track { Step, Track }
 
 // A step that would flood a village, with its result.
 pub data Warning { direction: Direction, sea: Sea }
-
-// A step that has been taken, with the sea before it.
-pub data Step { from: Sea, direction: Direction }
-
-// The steps of one try, and the sea that they led to.
-pub data Track { past: List<Step>, sea: Sea }
-
-// Whether the rules allow this step, before any win or flood, and it gives just that sea.
-spec fn Step.leads_to(self, next: Sea) -> Bool {
-  @from.are_doorsteps_dry()
-    and not @from.is_every_mill_supplied()
-    and (identical(next, @from.after_step(@direction)) catch _ { false })
-}
-
-// The sea after the first `count` of the steps that led to `last`.
-spec fn sea_after(count: Int, past: [Step], last: Sea) -> Sea { past.get(count)?.from else last }
-
-// Whether these steps lead one to the next, from `start` to `last`.
-spec fn is_path(start: Sea, past: [Step], last: Sea) -> Bool {
-  identical(sea_after(0, past, last), start)
-    and every i in 0..past.size { past[i].leads_to(sea_after(i + 1, past, last)) }
-}
-
-spec fn Track.is_dry_path_from(self, start: Sea) -> Bool {
-  is_path(start, @past, @sea) and @sea.are_doorsteps_dry()
-}
 
 pub type Move = step(Direction) | restart
 
@@ -48,9 +23,8 @@ spec fn Undone.follows(self, from: Sea, start: Sea) -> Bool {
 }
 
 pub type Attempt {
-  pub readonly sea: Sea,
-  // The steps since the start or the last restart.
-  pub readonly past: List<Step> = [],
+  // The try that she's on, since the start or the last restart.
+  pub readonly track: Track,
   // For each restart, the dry part of the try that it ended.
   pub readonly set_aside: List<Track> = [],
   // What redo can put back, beginning with the last of these.
@@ -60,31 +34,34 @@ pub type Attempt {
   pub readonly best: Frozen<Track>? = none,
 }
   // Nothing follows a flood, so going back never leads to one.
-  claim every step in @past { step.from.are_doorsteps_dry() }
+  claim every step in @track.past { step.from.are_doorsteps_dry() }
   claim every track in @set_aside {
     track.sea.are_doorsteps_dry() and every step in track.past { step.from.are_doorsteps_dry() }
   }
-  claim @warning is none or @sea.are_doorsteps_dry()
+  claim @warning is none or @track.sea.are_doorsteps_dry()
 
   // However an attempt goes, forward or back, no water, stone or barge is made or lost.
-  claim every step in @past { step.from.has_same_stock(@sea) }
+  claim every step in @track.past { step.from.has_same_stock(@track.sea) }
   claim every track in @set_aside {
-    track.sea.has_same_stock(@sea) and every step in track.past { step.from.has_same_stock(@sea) }
+    track.sea.has_same_stock(@track.sea)
+      and every step in track.past { step.from.has_same_stock(@track.sea) }
   }
-  claim every next in @undone { next.sea.has_same_stock(@sea) }
-  claim if @warning is some(warning) { warning.sea.has_same_stock(@sea) }
-  claim every method { @sea.has_same_stock(old @sea) }
+  claim every next in @undone { next.sea.has_same_stock(@track.sea) }
+  claim if @warning is some(warning) { warning.sea.has_same_stock(@track.sea) }
+  claim every method { @track.sea.has_same_stock(old @track.sea) }
 
   // Every position is one that steps reach from the start, and the best is a dry win.
-  claim is_path(@start(), @past, @sea)
+  claim @track.is_path_from(@start())
   claim every track in @set_aside { track.is_dry_path_from(@start()) }
   claim if @best is some(best) {
     best.is_dry_path_from(@start()) and best.sea.is_every_mill_supplied()
   }
   claim if @warning is some(warning) {
-    Step { from: @sea, direction: warning.direction }.leads_to(warning.sea)
+    Step { from: @track.sea, direction: warning.direction }.leads_to(warning.sea)
   }
-  claim every i, next in @undone { next.follows(@undone.get(i + 1)?.sea else @sea, @start()) }
+  claim every i, next in @undone {
+    next.follows(@undone.get(i + 1)?.sea else @track.sea, @start())
+  }
   claim every method { identical(@start(), (old self).start()) }
 
   // A best only ever falls, and only by a step that wins.
@@ -93,27 +70,28 @@ pub type Attempt {
 
 pub type Outcome = underway | won | flooded
 
-pub fn Attempt.new(take sea: Sea) -> Attempt { Attempt { sea } }
+pub fn Attempt.new(take sea: Sea) -> Attempt { Attempt { track: Track.new(sea) } }
 
-pub spec fn Attempt.start(self) -> Sea { sea_after(0, @past, @sea) }
+pub spec fn Attempt.start(self) -> Sea { @track.sea_after(0) }
 
 pub fn Attempt.outcome(self) -> Outcome {
-  claim (result is :won) == (@sea.are_doorsteps_dry() and @sea.is_every_mill_supplied())
-  claim (result is :flooded) == not @sea.are_doorsteps_dry()
+  claim (result is :won) == (@track.sea.are_doorsteps_dry() and @track.sea.is_every_mill_supplied())
+  claim (result is :flooded) == not @track.sea.are_doorsteps_dry()
 
-  if not @sea.flooded().is_empty() { return :flooded }
-  if @sea.mills_waiting() == 0 { :won } else { :underway }
+  if not @track.sea.flooded().is_empty() { return :flooded }
+  if @track.sea.mills_waiting() == 0 { :won } else { :underway }
 }
 
+pub fn Attempt.steps(self) -> Size { @track.past.size }
 pub fn Attempt.best_steps(self) -> Size? { @best?.past.size }
 
 // Whether this has the best that `before` had, or has just been won in fewer steps.
 pub spec fn Attempt.has_best_as_good_as(self, before: Attempt) -> Bool {
   identical(@best, before.best)
     or (@best is some(best)
-      and best.past.size == @past.size
-      and @sea.are_doorsteps_dry()
-      and @sea.is_every_mill_supplied()
+      and best.past.size == @track.past.size
+      and @track.sea.are_doorsteps_dry()
+      and @track.sea.is_every_mill_supplied()
       and if before.best is some(earlier) { best.past.size < earlier.past.size })
 }
 
@@ -122,27 +100,24 @@ pub fn Attempt.shown(self) -> read Sea {
   claim if @warning is some(warning) {
     identical(result, warning.sea)
   } else {
-    identical(result, @sea)
+    identical(result, @track.sea)
   }
 
-  if @warning is some(warning) { warning.sea } else { @sea }
+  if @warning is some(warning) { warning.sea } else { @track.sea }
 }
 
 // Whether this is `before` with that step taken, or held as a warning if it floods a village.
 pub spec fn Attempt.is_one_step_on(self, before: Attempt, direction: Direction) -> Bool {
-  some((giant, things)) = before.sea.places_after(direction) else return false
-  next = if @warning is some(warning) { warning.sea } else { @sea }
+  some((giant, things)) = before.track.sea.places_after(direction) else return false
+  next = if @warning is some(warning) { warning.sea } else { @track.sea }
   next.giant == giant
     and next.things == things
     and identical(@set_aside, before.set_aside)
     and if next.are_doorsteps_dry() {
-      @warning is none
-        and identical(@past, before.past + [Step { from: before.sea, direction }])
-        and @undone.is_empty()
+      @warning is none and @track.continues(before.track, direction) and @undone.is_empty()
     } else {
       @warning?.direction == direction
-        and identical(@sea, before.sea)
-        and identical(@past, before.past)
+        and identical(@track, before.track)
         and identical(@undone, before.undone)
     }
 }
@@ -151,33 +126,32 @@ pub spec fn Attempt.is_one_step_on(self, before: Attempt, direction: Direction) 
 pub fn Attempt.step(edit self, direction: Direction) {
   require @warning is none and @outcome() is :underway
 
-  claim @sea.are_doorsteps_dry()
-  claim succeeds == ((old @sea).places_after(direction) is not none)
+  claim @track.sea.are_doorsteps_dry()
+  claim succeeds == ((old @track.sea).places_after(direction) is not none)
   claim if fails { identical(self, old self) }
   claim identical(@set_aside, old @set_aside)
-  claim if succeeds { identical(@shown(), (old @sea).after_step(direction)) }
+  claim if succeeds { identical(@shown(), (old @track.sea).after_step(direction)) }
   claim if @warning is some(warning) {
     not warning.sea.are_doorsteps_dry()
       and warning.direction == direction
-      and identical(@sea, old @sea)
-      and identical(@past, old @past)
+      and identical(@track, old @track)
       and identical(@undone, old @undone)
   }
 
   claim if succeeds and @warning is none {
-    identical(@past, old @past + [Step { from: old @sea, direction }]) and @undone.is_empty()
+    @track.continues(old @track, direction) and @undone.is_empty()
   }
 
   // No win is missed.
-  claim if @sea.is_every_mill_supplied() { @best is some(best) and best.past.size <= @past.size }
+  claim if @track.sea.is_every_mill_supplied() {
+    @best is some(best) and best.past.size <= @track.past.size
+  }
 
-  next = @sea.after_step(direction)
+  next = @track.sea.after_step(direction)
   if next.flooded().is_empty() {
     @undone.clear()
-    @past.push(Step { from: replace(edit @sea, next), direction })
-    if @outcome() is :won and @is_beaten_by(@past.size) {
-      @best = Frozen.of(Track { past: @past, sea: @sea })
-    }
+    @track.advance(direction, next)
+    if @outcome() is :won and @is_beaten_by(@steps()) { @best = Frozen.of(@track) }
   } else {
     @warning = Warning { direction, sea: next }
   }
@@ -189,10 +163,9 @@ fn Attempt.is_beaten_by(self, steps: Size) -> Bool {
 }
 
 pub fn Attempt.confirm(edit self) {
-  claim identical(@sea, (old self).shown()) and @warning is none
+  claim identical(@track.sea, (old self).shown()) and @warning is none
   claim if old @warning is some(warning) {
-    identical(@past, old @past + [Step { from: old @sea, direction: warning.direction }])
-      and @undone.is_empty()
+    @track.continues(old @track, warning.direction) and @undone.is_empty()
   } else {
     identical(self, old self)
   }
@@ -201,34 +174,31 @@ pub fn Attempt.confirm(edit self) {
 
   if @warning.take() is some(warning) {
     @undone.clear()
-    @past.push(Step { from: replace(edit @sea, warning.sea), direction: warning.direction })
+    @track.advance(warning.direction, warning.sea)
   }
 }
 
 // Whether the next thing for undo to take back is a restart.
 pub fn Attempt.is_just_restarted(self) -> Bool {
-  @warning is none and @past.is_empty() and not @set_aside.is_empty()
+  @warning is none and @track.past.is_empty() and not @set_aside.is_empty()
 }
 
 // Whether this is `before`, less its warning, or else its last step, or else its last restart.
 pub spec fn Attempt.is_undone(self, before: Attempt) -> Bool {
   @warning is none
-    and if before.warning is none and before.past.last() is some(step) {
-      identical(@sea, step.from)
-        and identical(@past + [step], before.past)
+    and if before.warning is none and before.track.past.last() is some(step) {
+      before.track.continues(@track, step.direction)
         and identical(@set_aside, before.set_aside)
         and identical(
           @undone,
-          before.undone + [Undone { move: :step(step.direction), sea: before.sea }],
+          before.undone + [Undone { move: :step(step.direction), sea: before.track.sea }],
         )
     } else if before.warning is none and before.set_aside.last() is some(track) {
-      identical(@sea, track.sea)
-        and identical(@past, track.past)
+      identical(@track, track)
         and identical(@set_aside + [track], before.set_aside)
-        and identical(@undone, before.undone + [Undone { move: :restart, sea: before.sea }])
+        and identical(@undone, before.undone + [Undone { move: :restart, sea: before.track.sea }])
     } else {
-      identical(@sea, before.sea)
-        and identical(@past, before.past)
+      identical(@track, before.track)
         and identical(@set_aside, before.set_aside)
         and identical(@undone, before.undone)
     }
@@ -239,11 +209,10 @@ pub fn Attempt.undo(edit self) {
   claim @is_undone(old self)
 
   if @warning.take() is not none { return }
-  if @past.pop() is some(step) {
-    @undone.push(Undone { move: :step(step.direction), sea: replace(edit @sea, step.from) })
-  } else if @set_aside.pop() is some(track) {
-    @undone.push(Undone { move: :restart, sea: replace(edit @sea, track.sea) })
-    @past = track.past
+  if @track.past.pop() is some(step) {
+    @undone.push(Undone { move: :step(step.direction), sea: replace(edit @track.sea, step.from) })
+  } else if @set_aside.pop() is some(earlier) {
+    @undone.push(Undone { move: :restart, sea: replace(edit @track, earlier).sea })
   }
 }
 
@@ -259,9 +228,11 @@ pub spec fn Attempt.is_redone(self, before: Attempt) -> Bool {
   next = before.undone.last() else return identical(self, before)
   before.is_undone(self)
     and identical(@best, before.best)
-    and @sea.are_doorsteps_dry()
+    and @track.sea.are_doorsteps_dry()
     and if next.sea.are_doorsteps_dry() {
-      @warning is none and identical(@sea, next.sea) and identical(@undone + [next], before.undone)
+      @warning is none
+        and identical(@track.sea, next.sea)
+        and identical(@undone + [next], before.undone)
     } else {
       @warning is some(warning)
         and next.move == :step(warning.direction)
@@ -278,21 +249,20 @@ pub fn Attempt.redo(edit self) {
   next = @undone.pop() else return
   match next.move {
     :step(direction) => if next.sea.flooded().is_empty() {
-      @past.push(Step { from: replace(edit @sea, next.sea), direction })
+      @track.advance(direction, next.sea)
     } else {
       @warning = Warning { direction, sea: next.sea }
       @undone.push(next)  // She may turn the warning down, and redo it later.
     }
-    :restart => {
-      @set_aside.push(Track { past: replace(edit @past, []), sea: replace(edit @sea, next.sea) })
-    }
+    :restart => @set_aside.push(replace(edit @track, Track.new(next.sea)))
   }
 }
 
 // Redo gives back exactly what undo took away, and a flood once it has been confirmed again. That
 // includes what was waiting to be redone, so it holds for any number of undos and as many redos.
 pub fn survives_undo(take attempt: Attempt) -> ProofOnly<Bool> {
-  require attempt.warning is none and not (attempt.past.is_empty() and attempt.set_aside.is_empty())
+  require attempt.warning is none
+    and not (attempt.track.past.is_empty() and attempt.set_aside.is_empty())
 
   claim result
 
@@ -303,25 +273,16 @@ pub fn survives_undo(take attempt: Attempt) -> ProofOnly<Bool> {
   proof_only(identical(attempt, before))
 }
 
-// Whether this track is the try that `attempt` is on, less a step that flooded a village.
-spec fn Track.is_dry_part_of(self, attempt: Attempt) -> Bool {
-  if not attempt.sea.are_doorsteps_dry() and attempt.past.last() is some(step) {
-    identical(@sea, step.from) and identical(@past + [step], attempt.past)
-  } else {
-    identical(@sea, attempt.sea) and identical(@past, attempt.past)
-  }
-}
-
 // Whether this is `before` back at its first sea, with each of its dry seas set aside.
 pub spec fn Attempt.is_restarted(self, before: Attempt) -> Bool {
-  identical(@sea, before.past.first()?.from else before.sea)
-    and @past.is_empty()
+  identical(@track.sea, before.track.past.first()?.from else before.track.sea)
+    and @track.past.is_empty()
     and @warning is none
-    and if before.past.is_empty() {
+    and if before.track.past.is_empty() {
       identical(@set_aside, before.set_aside) and identical(@undone, before.undone)
     } else {
       @set_aside.last() is some(track)
-        and track.is_dry_part_of(before)
+        and track.is_dry_part_of(before.track)
         and identical(@set_aside, before.set_aside + [track])
         and @undone.is_empty()
     }
@@ -331,19 +292,19 @@ pub fn Attempt.restart(edit self) {
   claim @is_restarted(old self)
 
   @warning = none
-  if @past.is_empty() { return }
+  if @track.past.is_empty() { return }
 
   // A flood isn't kept, since only confirming its warning may bring one about.
-  first = copy @past[0].from
+  first = copy @track.past[0].from
   if @outcome() is :flooded { @undo() }
   @undone.clear()
-  @set_aside.push(Track { past: replace(edit @past, []), sea: replace(edit @sea, first) })
+  @set_aside.push(replace(edit @track, Track.new(first)))
 }
 
 // A restart loses nothing: one undo later, all is as it was before any warning or flood, but for
 // what there is to redo.
 pub fn survives_restart(take attempt: Attempt) -> ProofOnly<Bool> {
-  require not attempt.past.is_empty()
+  require not attempt.track.past.is_empty()
 
   claim result
 

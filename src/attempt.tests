@@ -11,18 +11,18 @@ fn played(take start: Sea, route: Str) -> Attempt {
 
 test "a step that would flood is shown, and isn't taken until it's confirmed" {
   var attempt = played(shore(), "rr")
-  expect attempt.shown() == walked(shore(), "rr") and attempt.sea == walked(shore(), "r")
+  expect attempt.shown() == walked(shore(), "rr") and attempt.track.sea == walked(shore(), "r")
   expect attempt.outcome() is :underway
 
   attempt.confirm()
-  expect attempt.sea == walked(shore(), "rr") and attempt.outcome() is :flooded
+  expect attempt.track.sea == walked(shore(), "rr") and attempt.outcome() is :flooded
 }
 
 test "each step is kept with its direction, even one that floods" {
   var attempt = played(shore(), "durr")
   attempt.confirm()
-  expect attempt.past.map(step => step.direction) == directions("durr")
-  expect attempt.past[3].from == walked(shore(), "r")
+  expect attempt.track.past.map(step => step.direction) == directions("durr")
+  expect attempt.track.past[3].from == walked(shore(), "r")
 }
 
 test "undo takes back a warning, a flood, and then each step" {
@@ -41,14 +41,14 @@ test "a voyage is won when every mill has its stone, but never with a village fl
   expect played(start, "l").outcome() is :won
 
   attempt = Attempt.new(walked(start, "lrrr"))
-  expect attempt.sea.mills_waiting() == 0 and attempt.outcome() is :flooded
+  expect attempt.track.sea.mills_waiting() == 0 and attempt.outcome() is :flooded
 }
 
 test "undo takes back a restart, but not as far as its warning or flood" {
   var attempt = played(shore(), each("r", "rr"))
   if each(false, true) { attempt.confirm() }
   attempt.restart()
-  expect attempt.sea == shore() and attempt.past.is_empty()
+  expect attempt.track.sea == shore() and attempt.track.past.is_empty()
 
   attempt.undo()
   expect is_same_but_for_redo(attempt, played(shore(), "r"))
@@ -154,7 +154,7 @@ test "any play matches a plain model, and can be undone to the start" (actions: 
       }
     }
 
-    expect attempt.sea == now.0 and attempt.past.size == now.1
+    expect attempt.track.sea == now.0 and attempt.steps() == now.1
     expect attempt.undone.map(next => next.sea) == future.map(after => after.0)
   }
 
@@ -176,7 +176,7 @@ test "the best is the fewest steps of any win, whatever is undone, redone or res
       :restart => attempt.restart()
     }
 
-    if attempt.outcome() is :won { wins.push(attempt.past.size) }
+    if attempt.outcome() is :won { wins.push(attempt.steps()) }
     expect attempt.best_steps() == wins.min()
   }
 }

@@ -7,11 +7,12 @@ fn route_of(past: [Step]) -> Route { past.map(step => step.direction) }
 
 // The try that she's on, less a step that flooded a village.
 spec fn Attempt.dry_track(self) -> Track {
-  claim result.is_dry_part_of(self)
+  claim result.is_dry_part_of(@track)
   claim if @start().are_doorsteps_dry() { result.is_dry_path_from(@start()) }
 
-  if @sea.are_doorsteps_dry() or @past.is_empty() { return Track { past: @past, sea: @sea } }
-  Track { past: @past[..@past.size - 1], sea: @past[@past.size - 1].from }
+  if @track.sea.are_doorsteps_dry() or @track.past.is_empty() { return @track }
+  last = @track.past.size - 1
+  Track { past: @track.past[..last], sea: @track.past[last].from }
 }
 
 pub spec fn Attempt.is_kept_in(self, entry: Entry, start: Sea) -> Bool {
@@ -27,7 +28,7 @@ pub spec fn Attempt.is_kept_in(self, entry: Entry, start: Sea) -> Bool {
 pub fn Attempt.entry(self) -> Entry {
   claim if @start().are_doorsteps_dry() { @is_kept_in(result, @start()) }
 
-  var route = route_of(@past)
+  var route = route_of(@track.past)
   if @outcome() is :flooded { _ = route.pop() }
   Entry {
     route,
@@ -53,19 +54,18 @@ fn retrace(start: Sea, route: [Direction]) -> Track? {
   }
 
   if not start.flooded().is_empty() { return none }
-  var track = Track { past: [], sea: start }
+  var track = Track.new(start)
   for at, direction in route {
     invariant every walked: Track {
       if walked.is_dry_path_from(start) and route_of(walked.past) == route {
-        identical(track.past, walked.past[..at])
-          and identical(track.sea, sea_after(at, walked.past, walked.sea))
+        identical(track.past, walked.past[..at]) and identical(track.sea, walked.sea_after(at))
       }
     }
 
     if track.sea.mills_waiting() == 0 { return none }
     next = track.sea.after_step(direction) catch _ { return none }
     if not next.flooded().is_empty() { return none }
-    track.past.push(Step { from: replace(edit track.sea, next), direction })
+    track.advance(direction, next)
   }
 
   track
@@ -75,7 +75,7 @@ fn retrace(start: Sea, route: [Direction]) -> Track? {
 pub spec fn Attempt.is_resumed_from(self, before: Attempt) -> Bool {
   @warning is none
     and @undone.is_empty()
-    and identical(Track { past: @past, sea: @sea }, before.dry_track())
+    and identical(@track, before.dry_track())
     and identical(@set_aside, before.set_aside)
     and identical(@best, before.best)
 }
@@ -84,9 +84,9 @@ pub spec fn Attempt.is_resumed_from(self, before: Attempt) -> Bool {
 pub fn Attempt.from_entry(start: Sea, entry: Entry, source: ProofOnly<Attempt?>) -> Attempt {
   // Whatever the entry holds, no village is flooded, and nothing is made or lost.
   claim if succeeds {
-    result.sea.are_doorsteps_dry()
+    result.track.sea.are_doorsteps_dry()
       and result.warning is none
-      and result.sea.has_same_stock(start)
+      and result.track.sea.has_same_stock(start)
       and identical(result.start(), start)
   }
 
@@ -94,7 +94,7 @@ pub fn Attempt.from_entry(start: Sea, entry: Entry, source: ProofOnly<Attempt?>)
     succeeds and result.is_resumed_from(saved)
   }
 
-  Track { past, sea } = retrace(start, entry.route) else fail Flaw.unreachable
+  track = retrace(start, entry.route) else fail Flaw.unreachable
   var set_aside = List<Track>()
   for at, route in entry.set_aside {
     invariant if source is some(saved) and saved.is_kept_in(entry, start) {
@@ -104,8 +104,8 @@ pub fn Attempt.from_entry(start: Sea, entry: Entry, source: ProofOnly<Attempt?>)
     set_aside.push(retrace(start, route) else fail Flaw.unreachable)
   }
 
-  route = entry.best else return Attempt { sea, past, set_aside }
+  route = entry.best else return Attempt { track, set_aside }
   best = retrace(start, route) else fail Flaw.false_best
   if best.sea.mills_waiting() > 0 { fail Flaw.false_best }
-  Attempt { sea, past, set_aside, best: Frozen.of(best) }
+  Attempt { track, set_aside, best: Frozen.of(best) }
 }

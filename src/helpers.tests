@@ -32,7 +32,7 @@ pub fn directions(route: Str) -> List<Direction> {
 
 // Whether two attempts differ in nothing but what there is to redo.
 pub fn is_same_but_for_redo(a: Attempt, b: Attempt) -> Bool {
-  (a.sea, a.past, a.set_aside, a.warning, a.best) == (b.sea, b.past, b.set_aside, b.warning, b.best)
+  (a.track, a.set_aside, a.warning, a.best) == (b.track, b.set_aside, b.warning, b.best)
 }
 
 pub fn walked(take start: Sea, route: Str) -> Sea {

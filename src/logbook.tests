@@ -20,7 +20,7 @@ fn open(contents: [u8]) -> App { App.from_logbook(decode(contents)) }
 test "a logbook gives back its route, its restart and its best" {
   app = open(encode(first_voyage("rr", "u", shortest_win)))
   attempt = app.attempt()
-  expect attempt.past.size == 2 and attempt.set_aside[0].past.size == 1
+  expect attempt.steps() == 2 and attempt.set_aside[0].past.size == 1
   expect attempt.best_steps() == 14 and app.guide_page is none
 }
 

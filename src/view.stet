@@ -208,7 +208,7 @@ fn map(attempt: Attempt, palette: ColorSupport) {
   ui.canvas((edit frame) => {
     board.draw(edit frame, attempt.shown(), beat, palette)
     if attempt.warning is none and attempt.outcome() is :underway {
-      board.mark_dangers(edit frame, attempt.sea)
+      board.mark_dangers(edit frame, attempt.track.sea)
     }
   })
 }
@@ -220,7 +220,7 @@ fn heading(app: App) {
     ui.label(title, style: Style { color: :yellow, bold: true })
     ui.spacer()
     best = if app.attempt().best_steps() is some(steps) { ", best {steps}" } else { "" }
-    ui.label("Steps {app.attempt().past.size} (par {voyage.par}{best})")
+    ui.label("Steps {app.attempt().steps()} (par {voyage.par}{best})")
     ui.label("Voyages {app.voyages_won()}/{app.attempts.size}")
   })
 }
@@ -238,8 +238,8 @@ fn message(app: App) {
 
   match attempt.outcome() {
     :flooded => {
-      verb = if attempt.sea.flooded().size == 1 { "is" } else { "are" }
-      ui.label("{flooded_names(attempt.sea)} {verb} flooded.", style: alarm)
+      verb = if attempt.track.sea.flooded().size == 1 { "is" } else { "are" }
+      ui.label("{flooded_names(attempt.track.sea)} {verb} flooded.", style: alarm)
       ui.label("Nobody wants a millstone now. They want a mop.")
     }
     :won => {
@@ -249,7 +249,7 @@ fn message(app: App) {
         if app.notice is some(notice) { ui.label(notice_text(notice), style: advice) }
       })
 
-      if attempt.past.size <= app.voyage().par { ui.label("No giant could do it in fewer steps.") }
+      if attempt.steps() <= app.voyage().par { ui.label("No giant could do it in fewer steps.") }
       if app.voyages_won() == app.attempts.size {
         ui.label("Her promise is kept. There's bread on every island, and she can dry her socks.")
       }
@@ -257,7 +257,7 @@ fn message(app: App) {
     :underway => if app.notice is some(notice) {
       ui.text(notice_text(notice), style: advice)
     } else {
-      ui.text(news.between(app.before_shown(), attempt.sea).join(" "), style: Style {
+      ui.text(news.between(app.before_shown(), attempt.track.sea).join(" "), style: Style {
         color: :cyan,
       })
     }

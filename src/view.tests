@@ -204,7 +204,7 @@ test "the map, its marks and the gauges always show the step that she has just t
 ) {
   var app = past_the_guide()
   _ = play(edit app, ">".repeat(voyage))
-  var before = copy app.attempt().sea, now = copy before
+  var before = copy app.attempt().track.sea, now = copy before
   for direction in walk {
     next = now.after_step(direction) catch _ { continue }
     before = replace(edit now, next)
@@ -294,7 +294,7 @@ test "however the keys are bunched, a flood only follows a frame with its warnin
     typed = burst.keys.map(pressed => pressed.key).join("")
     screen = next_frame(edit session, edit app, if burst.is_after_pause { 1s } else { 0ms }, typed)
     for attempt in app.attempts {
-      expect attempt.outcome() is not :flooded or warned_of.has(attempt.sea)
+      expect attempt.outcome() is not :flooded or warned_of.has(attempt.track.sea)
     }
 
     if session.has_quit() { return }
@@ -524,9 +524,9 @@ test "neither an undo nor turning to a voyage tells an earlier step's news, but 
   expect redone.contains("Steps 9 ") and movements(redone) == ["down 1.3", "down 0.2"]
   expect redone.lines()[20] == "Dab Water gains 14 barrels over the ridge."
 
-  sea = copy app.attempt().sea
+  sea = copy app.attempt().track.sea
   back = play(edit app, each("><", "ls\rlw\r", "l\r"))
-  expect app.attempt().sea == sea and back.lines()[20] == "" and movements(back).is_empty()
+  expect app.attempt().track.sea == sea and back.lines()[20] == "" and movements(back).is_empty()
 }
 
 test "a refusal and a hint leave the last step's movement showing, but the list doesn't" {
@@ -578,22 +578,22 @@ test "whatever she does, the news and the gauges tell only of what has just happ
   _ = play(edit app, scene.keys)
 
   // The sea that she has just stepped from, or else the one that she's in.
-  var from = copy app.attempt().past[app.attempt().past.size - 1].from
+  var from = copy app.attempt().track.past[app.attempt().steps() - 1].from
   for deed in deeds {
     was = copy app.attempt()
     screen = play(edit app, deed.keys)
     now = app.attempt()
-    if deed.may_step and now.past.size == was.past.size + 1 {
-      from = was.sea
+    if deed.may_step and now.steps() == was.steps() + 1 {
+      from = was.track.sea
     } else if deed.turns or now != was {
-      from = now.sea
+      from = now.track.sea
     }
 
     var gauges = Frame.new((80, 24))
     gauge.draw(edit gauges, now.shown(), from, :true_color)
     expect movements(screen) == movements(gauges.text())
     if now.warning is none and now.outcome() is :underway and app.notice is none {
-      expect screen.lines()[20..23].join(" ").trim() == news.between(from, now.sea).join(" ")
+      expect screen.lines()[20..23].join(" ").trim() == news.between(from, now.track.sea).join(" ")
     }
   }
 }
@@ -655,7 +655,7 @@ test "x changes nothing at a warning or a flood, in the guide or on too small a 
   app = past_the_guide()
   _ = play(edit app, "du")
   _ = play(edit app, "x", (79, 24))
-  expect app.attempt().past.is_empty()
+  expect app.attempt().track.past.is_empty()
 }
 
 test "a warning only empties the redo if it's confirmed, and adds nothing to it" {
@@ -701,12 +701,12 @@ test "however late a hint comes, it's only shown if it's wanted, and where it wa
   events: [Meanwhile; 8],
 ) {
   var app = past_the_guide(), session = ui.Session.new((80, 24))
-  var asked: List<Sea> = [app.attempt().sea]
+  var asked: List<Sea> = [app.attempt().track.sea]
   app.obey(:hint)
   for event in events {
     session.send_keys(event.keys)
     before = render(edit session, edit app).text()
-    if event is :ask { asked.push_unique(app.attempt().sea) }
+    if event is :ask { asked.push_unique(app.attempt().track.sea) }
     if event is not :ask | :answer { expect not before.contains("A gull") }
     if event is not :answer { continue }
 
@@ -980,7 +980,7 @@ test "the whole game can be played through, and nothing is ever cut off" {
   set_time_limit(120s)
   var app = past_the_guide(), screen = ""
   for _ in 0..app.attempts.size {
-    route = pilot.shortest_route(app.attempt().sea) else panic("it can't be won")
+    route = pilot.shortest_route(app.attempt().track.sea) else panic("it can't be won")
     for direction in route {
       screen = play(edit app, ["w", "s", "a", "d"][Int(direction)])
       expect not screen.contains("…")

@@ -29,7 +29,7 @@ fn row(index: Size, attempt: Attempt) -> Text {
     some(steps) => "best {steps}"
   }
 
-  is_under_way = attempt.outcome() is :underway and not attempt.past.is_empty()
-  steps = if is_under_way { "{attempt.past.size.with_noun("step", "steps")} under way" } else { "" }
+  is_under_way = attempt.outcome() is :underway and attempt.steps() > 0
+  steps = if is_under_way { "{attempt.steps().with_noun("step", "steps")} under way" } else { "" }
   "{number} {voyage.title.pad_end(20)} par {voyage.par}   {best.pad_end(12)} {steps}"
 }
