@@ -10,26 +10,26 @@ fn played(take start: Sea, route: Str) -> Attempt {
 }
 
 test "a step that would flood is shown, and isn't taken until it's confirmed" {
-  var attempt = played(shore(), "rr")
-  expect attempt.shown() == walked(shore(), "rr") and attempt.track.sea == walked(shore(), "r")
+  var attempt = played(shore(), "dd")
+  expect attempt.shown() == walked(shore(), "dd") and attempt.track.sea == walked(shore(), "d")
   expect attempt.outcome() is :underway
 
   attempt.confirm()
-  expect attempt.track.sea == walked(shore(), "rr") and attempt.outcome() is :flooded
+  expect attempt.track.sea == walked(shore(), "dd") and attempt.outcome() is :flooded
 }
 
 test "each step is kept with its direction, even one that floods" {
-  var attempt = played(shore(), "durr")
+  var attempt = played(shore(), "swdd")
   attempt.confirm()
-  expect attempt.track.past.map(step => step.direction) == directions("durr")
-  expect attempt.track.past[3].from == walked(shore(), "r")
+  expect attempt.track.past.map(step => step.direction) == directions("swdd")
+  expect attempt.track.past[3].from == walked(shore(), "d")
 }
 
 test "undo takes back a warning, a flood, and then each step" {
-  var attempt = played(shore(), "rr")
+  var attempt = played(shore(), "dd")
   if each(false, true) { attempt.confirm() }
   attempt.undo()
-  expect is_same_but_for_redo(attempt, played(shore(), "r"))
+  expect is_same_but_for_redo(attempt, played(shore(), "d"))
 
   attempt.undo()
   attempt.undo()
@@ -38,25 +38,25 @@ test "undo takes back a warning, a flood, and then each step" {
 
 test "a voyage is won when every mill has its stone, but never with a village flooded" {
   start = sea_of("x .o .G 1 2 1 A")
-  expect played(start, "l").outcome() is :won
+  expect played(start, "a").outcome() is :won
 
-  attempt = Attempt.new(walked(start, "lrrr"))
+  attempt = Attempt.new(walked(start, "addd"))
   expect attempt.track.sea.mills_waiting() == 0 and attempt.outcome() is :flooded
 }
 
 test "undo takes back a restart, but not as far as its warning or flood" {
-  var attempt = played(shore(), each("r", "rr"))
+  var attempt = played(shore(), each("d", "dd"))
   if each(false, true) { attempt.confirm() }
   attempt.restart()
   expect attempt.track.sea == shore() and attempt.track.past.is_empty()
 
   attempt.undo()
-  expect is_same_but_for_redo(attempt, played(shore(), "r"))
+  expect is_same_but_for_redo(attempt, played(shore(), "d"))
 }
 
 test "where the very first step floods, undoing a restart gives the sea from before it" {
-  brink = walked(shore(), "r")
-  var attempt = played(brink, "l")
+  brink = walked(shore(), "d")
+  var attempt = played(brink, "a")
   attempt.restart()
   restarted = copy attempt
   attempt.step(:right)
@@ -74,14 +74,14 @@ test "where the very first step floods, undoing a restart gives the sea from bef
 }
 
 test "a flood that was undone comes back as its warning, as often as that's turned down" {
-  var attempt = played(shore(), "rr")
+  var attempt = played(shore(), "dd")
   attempt.confirm()
   flooded = copy attempt
   attempt.undo()
   for _ in 0..each(1..=3) {
     attempt.undo()
     for _ in 0..3 { attempt.redo() }
-    expect is_same_but_for_redo(attempt, played(shore(), "rr"))
+    expect is_same_but_for_redo(attempt, played(shore(), "dd"))
   }
 
   attempt.confirm()
@@ -89,7 +89,7 @@ test "a flood that was undone comes back as its warning, as often as that's turn
 }
 
 test "a restart is redone even if the only step before it was a flood" {
-  var attempt = played(sea_of(".G 2 A\nx # #"), "r")
+  var attempt = played(sea_of(".G 2 A\nx # #"), "d")
   attempt.confirm()
   expect attempt.outcome() is :flooded
 

@@ -31,20 +31,20 @@ test "a covered ford looks different from a dry one, without color" {
 test "a step that would flood is marked, and so is a flooded village" {
   start = sea_of(".G 1 2 1 A")
   expect not drawn(start)[0].contains("!")
-  expect drawn(walked(start, "r"))[0].char_list().find('!') == 12
-  expect drawn(walked(start, "rr"))[0].ends_with("▄!!!▄")
+  expect drawn(walked(start, "d"))[0].char_list().find('!') == 12
+  expect drawn(walked(start, "dd"))[0].ends_with("▄!!!▄")
 }
 
 test "only the village that's flooded is drawn under water" {
-  wading = walked(sea_of("A 1 3 .G 1 A", [0, 0]), "l")
+  wading = walked(sea_of("A 1 3 .G 1 A", [0, 0]), "a")
   expect drawn(wading)[0].starts_with("▄!!!▄") and drawn(wading)[0].ends_with("▄███▄")
 }
 
 test "a stone looks different when it's sunk, aboard or delivered, without color" {
   expect drawn(sea_of(".G 1o 1"))[1].contains("≈≈≈≈≈")
-  expect drawn(walked(sea_of("1 .G .o x"), "r"))[1].ends_with("(O)")
+  expect drawn(walked(sea_of("1 .G .o x"), "d"))[1].ends_with("(O)")
   for (map, hull) in [(".G .o 1B", "▜███▛"), (".G .o sB 1", "stuck")] {
-    laden = drawn(walked(sea_of(map), "r"))
+    laden = drawn(walked(sea_of(map), "d"))
     expect laden[0].contains("(O)") and laden[1].contains(hull)
   }
 }

@@ -26,7 +26,7 @@ test "each gauge shows the water among the heights that matter" {
 
 test "a gauge says how far the last step moved the water" {
   start = sea_of(".G 1 1 1 A")
-  wading = walked(start, "r")
+  wading = walked(start, "d")
   expect drawn(wading, start)[1..] == ["│ │ +6.0 Ash door", "≈≈≈ +6.0 in  up 6.0"]
   expect drawn(start, wading)[2] == "≈≈≈ +0.0 in  down 6.0"
 }
@@ -47,7 +47,7 @@ test "a height goes below the surface at just the level where it starts to matte
 
 test "each of two basins lists the village between them, and its own change of level" {
   start = sea_of("1 A 1\n1 .G 1", [0, 10])
-  expect drawn(walked(start, "r"), start) == [
+  expect drawn(walked(start, "d"), start) == [
     "Sea 1        240 barrels",
     "│ │ +6.0 Ash door",
     "≈≈≈ +0.0 in",
@@ -69,7 +69,7 @@ test "every voyage's gauges fit beside its map" {
 
 test "a dry basin's gauge has none of the water's color, until water spills into it" {
   start = Sea.new(Chart.new(voyages.all[3].plan))
-  (sea, is_dry) = each((start, true), (walked(start, "drrrrrrr"), false))
+  (sea, is_dry) = each((start, true), (walked(start, "sddddddd"), false))
   var frame = Frame.new((columns, 16))
   draw(edit frame, sea, sea, each(ColorSupport.ansi16, :ansi256, :true_color))
   top = drawn(sea, sea).find_where(line => line.starts_with("Salt Pan")) else panic("it has no pan")

@@ -1,4 +1,4 @@
-// Small seas for tests to play on, and a way to compare attempts.
+// Small seas for tests to play on, the routes that they walk, and a way to compare attempts.
 import ./attempt { Attempt }
 import ./chart { Chart, Direction, Floor, Plan }
 import ./sea { Sea }
@@ -22,10 +22,21 @@ pub fn plan_of(map: Str, levels: [Floor] = [0]) -> Plan {
 
 pub fn sea_of(map: Str, levels: [Floor] = [0]) -> Sea { Sea.new(Chart.new(plan_of(map, levels))) }
 
-// A route is written with the first letters of up, down, left and right.
+// Every route in the tests is written as a player would type it.
+pub table key_for(direction: Direction) -> Str {
+  :up    => "w"
+  :down  => "s"
+  :left  => "a"
+  :right => "d"
+}
+
+// These are on the first voyage. The last step into the deep would flood Eelwick.
+pub const shortest_win = "wdddwddsdsddss"
+pub const into_the_deep = "ddd"
+
 pub fn directions(route: Str) -> List<Direction> {
   route.char_list().map(letter => {
-    Direction.all.first_where(direction => direction.name.starts_with("{letter}"))
+    Direction.all.first_where(direction => key_for(direction) == "{letter}")
       else panic("{letter} isn't a direction")
   })
 }

@@ -1,9 +1,5 @@
 import ./app { App, Command }
-import ./helpers { directions, is_same_but_for_redo }
-
-// On the first voyage.
-const shortest_win = "urrrurrdrdrrdd"
-const into_the_deep = "rrr"
+import ./helpers { directions, into_the_deep, is_same_but_for_redo, shortest_win }
 
 fn first_voyage(route: Str = "", set_aside: Str = "", best: Str? = none) -> Logbook {
   entry = Entry {
@@ -18,7 +14,7 @@ fn first_voyage(route: Str = "", set_aside: Str = "", best: Str? = none) -> Logb
 fn open(contents: [u8]) -> App { App.from_logbook(decode(contents)) }
 
 test "a logbook gives back its route, its restart and its best" {
-  app = open(encode(first_voyage("rr", "u", shortest_win)))
+  app = open(encode(first_voyage("dd", "w", shortest_win)))
   attempt = app.attempt()
   expect attempt.steps() == 2 and attempt.set_aside[0].past.size == 1
   expect attempt.best_steps() == 14 and app.guide_page is none
@@ -48,17 +44,17 @@ test "a voyage that was flooded opens just before that step" {
   for direction in directions(into_the_deep) { app.obey(:go(direction)) }
   app.mark_warning_seen()
   if each(false, true) { app.obey(:confirm) }
-  expect app.logbook().entries[0].route == directions("rr")
+  expect app.logbook().entries[0].route == directions("dd")
 }
 
 test "a position is refused if a step on the way is blocked, floods or follows a win" {
-  route = each("ll", into_the_deep, into_the_deep + "l", shortest_win + "u")
+  route = each("aa", into_the_deep, into_the_deep + "a", shortest_win + "w")
   logbook = each(first_voyage(route), first_voyage(set_aside: route))
   expect App.from_logbook(logbook) fails :unreachable
 }
 
 test "a best is refused unless its last step wins, with every doorstep dry on the way" {
-  best = each("", "rr", "ll", shortest_win + "u", "rrrlll" + shortest_win)
+  best = each("", "dd", "aa", shortest_win + "w", "dddaaa" + shortest_win)
   expect App.from_logbook(first_voyage(best: best)) fails :false_best
 }
 
@@ -69,7 +65,7 @@ test "a voyage that the game doesn't have is refused" {
 }
 
 test "a file is refused if it's empty, cut short anywhere, too long or something else" {
-  whole = encode(first_voyage("rr", "u", shortest_win))
+  whole = encode(first_voyage("dd", "w", shortest_win))
   expect decode("") fails :empty
   expect decode("hello") fails :other_file
   expect decode(concat([whole, "\n"])) fails :damaged
@@ -77,7 +73,7 @@ test "a file is refused if it's empty, cut short anywhere, too long or something
 }
 
 test "with any bit flipped, a logbook is refused or opens dry, with its best" {
-  whole = encode(first_voyage("rr", "u", shortest_win))
+  whole = encode(first_voyage("dd", "w", shortest_win))
   for bit in 0..whole.size * 8 {
     var damaged = copy whole
     damaged[bit / 8] ^= u8(1 << (bit % 8))

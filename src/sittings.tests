@@ -5,12 +5,12 @@ import extra/tui
 import server/scenarios {
   HostProcess, main_host, read_file_bytes, remove_file, start_command, wait, write_file,
 }
+import ./helpers { shortest_win }
 import ./main
 
 with scenarios
 
 const usual_logbook = "/home/ann/.local/state/wading/logbook"
-const shortest_win = "wdddwddsdsddss"
 const guide_title = "THE GIANT GOES WADING"
 
 fn on_a_machine(settings: [Str] = ["HOME=/home/ann"], scene: fn()) {

@@ -1,14 +1,13 @@
 // A Session runs the view with no terminal.
 import extra/tui { Frame, InputParser }
 import ./chart { Direction }
-import ./helpers
+import ./helpers { into_the_deep, is_same_but_for_redo, key_for, shortest_win }
 import ./pilot
 
 const right = "\x1b[C"
 
-// On the first voyage, the last of these steps would flood Eelwick.
-const into_the_deep = "ddd|"
-const shortest_win = "wdddwddsdsddss"
+// These keys raise a warning on the first voyage, and wait until y can confirm it.
+const seen_warning = into_the_deep + "|"
 
 // The save at a q always fails here, so that it asks. sittings.tests has the real saves.
 fn render(edit session: ui.Session, edit app: App, is_save_failing: Bool = false) -> Frame {
@@ -122,7 +121,7 @@ test "the guide fits, explains par, and has each picture by its name and apart f
 }
 
 test "a warning can't be confirmed while the guide hides it" {
-  expect screen_after(into_the_deep + "?y\r") == screen_after(into_the_deep)
+  expect screen_after(seen_warning + "?y\r") == screen_after(seen_warning)
 }
 
 test "arrows and letters both move her" {
@@ -158,11 +157,11 @@ test "a step that's refused says why, and doesn't count" {
 }
 
 test "a flood is shown before it's confirmed, just as it will be" {
-  warned = screen_after(into_the_deep)
+  warned = screen_after(seen_warning)
   expect warned.contains("That step would flood Eelwick") and warned.contains("Steps 2 ")
   expect warned.contains("▄!!!▄")
 
-  flooded = screen_after(into_the_deep + "y")
+  flooded = screen_after(seen_warning + "y")
   expect flooded.contains("Eelwick is flooded.") and flooded.contains("Steps 3 ")
   expect warned.lines()[4..20] == flooded.lines()[4..20]
 }
@@ -221,7 +220,7 @@ test "the map, its marks and the gauges always show the step that she has just t
       if is_dry and floods { expected.put(column * 5 + 2, row * 2, "!", Style {}) }
     }
 
-    screen = play(edit app, ["w", "s", "a", "d"][Int(direction)])
+    screen = play(edit app, key_for(direction))
     expect screen.lines()[4..20].join("\n").trim_end() == expected.text().trim_end()
     expect screen.contains("That step would flood") == not is_dry
     if not is_dry or now.mills_waiting() == 0 { return }
@@ -364,27 +363,27 @@ test "however slow the keys are to handle, y works only after a fifth of a secon
 }
 
 test "holding the key down or pressing Enter leaves the warning up" {
-  expect screen_after(into_the_deep + "h") == screen_after(into_the_deep)
-  expect screen_after(into_the_deep + "ddd\r ") == screen_after(into_the_deep)
+  expect screen_after(seen_warning + "h") == screen_after(seen_warning)
+  expect screen_after(seen_warning + "ddd\r ") == screen_after(seen_warning)
 }
 
 test "a warning can be turned down, and a flood undone" {
-  expect screen_after(into_the_deep + each("n", "u", "a", "w", "\x1b")) == back_at_the_brink()
-  expect screen_after(into_the_deep + each("yu", "yddu")) == offering_redo(back_at_the_brink())
+  expect screen_after(seen_warning + each("n", "u", "a", "w", "\x1b")) == back_at_the_brink()
+  expect screen_after(seen_warning + each("yu", "yddu")) == offering_redo(back_at_the_brink())
 }
 
 test "she takes no more steps once a voyage is won or flooded" {
-  ending = each(into_the_deep + "y", shortest_win)
+  ending = each(seen_warning + "y", shortest_win)
   expect screen_after(ending + each("w", "a", "s", "d", "h")) == screen_after(ending)
 }
 
 test "Enter doesn't lead on from a flood" {
-  expect screen_after(into_the_deep + "y\r").contains("Eelwick is flooded.")
+  expect screen_after(seen_warning + "y\r").contains("Eelwick is flooded.")
 }
 
 test "the heading counts a voyage once it has a best" {
   expect screen_after(shortest_win + each("", ">", ">d<", "u", "r")).contains("Voyages 1/10")
-  expect screen_after(into_the_deep + each("", "y")).contains("Voyages 0/10")
+  expect screen_after(seen_warning + each("", "y")).contains("Voyages 0/10")
 }
 
 test "the best is the shortest win so far, and only a win that beats it says so" {
@@ -419,7 +418,7 @@ test "only a win in par is called the shortest, and one win doesn't keep her pro
 }
 
 test "r starts again" {
-  expect screen_after(into_the_deep + each("r", "yr")) == screen_after("")
+  expect screen_after(seen_warning + each("r", "yr")) == screen_after("")
 }
 
 // Whether the heading has this count of steps, and a gauge has this level.
@@ -447,16 +446,16 @@ test "u goes on back through earlier restarts, and holding r down adds none" {
   }
 
   expect play(edit app, "uuuu") == offering_redo(screen_after(""))
-  expect helpers.is_same_but_for_redo(app.attempt(), past_the_guide().attempt())
+  expect is_same_but_for_redo(app.attempt(), past_the_guide().attempt())
 
   at_the_start = copy app
   expect play(edit app, "u") == offering_redo(screen_after("")) and app == at_the_start
 }
 
 test "undoing a restart brings back neither a warning nor a flood" {
-  expect stands_at(screen_after(into_the_deep + "y"), 3, "+1.1")
+  expect stands_at(screen_after(seen_warning + "y"), 3, "+1.1")
 
-  screen = screen_after(into_the_deep + each("y", "") + "ru" + each("", "|y|"))
+  screen = screen_after(seen_warning + each("y", "") + "ru" + each("", "|y|"))
   expect stands_at(screen, 2, "+0.3") and screen.lines()[..20] == back_at_the_brink().lines()[..20]
   expect not screen.contains("flood")
 }
@@ -645,7 +644,7 @@ test "a redone win shows as a win, but isn't a new best" {
 }
 
 test "x changes nothing at a warning or a flood, in the guide or on too small a screen" {
-  before = each("ddsud", "ddsud|", into_the_deep + "y", "du?")
+  before = each("ddsud", "ddsud|", seen_warning + "y", "du?")
   var app = past_the_guide()
   _ = play(edit app, before)
   was = copy app
@@ -660,14 +659,14 @@ test "x changes nothing at a warning or a flood, in the guide or on too small a 
 
 test "a warning only empties the redo if it's confirmed, and adds nothing to it" {
   expect screen_after("ddsud|" + each("n", "u", "a") + "x") == screen_after("dds")
-  expect screen_after(into_the_deep + each("n", "u") + "x").contains(nothing_to_redo)
+  expect screen_after(seen_warning + each("n", "u") + "x").contains(nothing_to_redo)
   expect screen_after("ddsud|yux") == screen_after("ddd")
 }
 
 test "x brings a flood back only as its warning, which has to be seen again" {
-  undone = into_the_deep + each("yux", "yuuuxxxxx", "yux|nx")
+  undone = seen_warning + each("yux", "yuuuxxxxx", "yux|nx")
   expect screen_after(undone + each("", "y")) == screen_after("ddd")
-  expect screen_after(undone + "|xy") == screen_after(into_the_deep + "y")
+  expect screen_after(undone + "|xy") == screen_after(seen_warning + "y")
 }
 
 test "par is judged by the steps since the restart" {
@@ -727,8 +726,8 @@ test "following the hints wins in par" {
   var app = past_the_guide(), screen = ""
   for _ in 0..14 {
     hint = play(edit app, "h")
-    way = Direction.all.find_where(each => hint.contains("Go {each.name}!")) else panic("no hint")
-    screen = play(edit app, ["w", "s", "a", "d"][way])
+    way = Direction.all.first_where(each => hint.contains("Go {each.name}!")) else panic("no hint")
+    screen = play(edit app, key_for(way))
   }
 
   expect screen.contains("Delivered")
@@ -744,12 +743,12 @@ test "n only means no, and p does nothing" {
   expect screen_after("dddnn<").contains("10. The Promise")
   expect screen_after("dddnn<.") == back_at_the_brink()
 
-  before = each("", "h", shortest_win, into_the_deep + "y")
+  before = each("", "h", shortest_win, seen_warning + "y")
   expect screen_after(before + each("n", "p")) == screen_after(before)
 }
 
 test "the keys for the next and the previous voyage always work, and the bottom line gives them" {
-  before = each("", "ddd", into_the_deep, into_the_deep + "y", shortest_win)
+  before = each("", "ddd", seen_warning, seen_warning + "y", shortest_win)
   expect screen_after(before).lines()[23].contains("< > voyage")
 
   (key, title) = each((">", "2. The Ferry"), (".", "2. The Ferry"), ("<", "10. "), (",", "10. "))
@@ -843,8 +842,8 @@ test "the list has each voyage's par, best, star and steps under way" {
 
   (typed, ending) = each(
     ("ad{shortest_win}rd", " best 16 1 step under way"),
-    (into_the_deep, " 2 steps under way"),
-    (into_the_deep + "y", ""),
+    (seen_warning, " 2 steps under way"),
+    (seen_warning + "y", ""),
     ("ddr", ""),
   )
 
@@ -880,7 +879,7 @@ test "the bottom line gives the keys for a warning, a flood and a win, and y mov
 }
 
 test "the bottom line always offers the list, and fits" {
-  line = screen_after(each("", "ddd", into_the_deep, into_the_deep + "y", shortest_win)).lines()[23]
+  line = screen_after(each("", "ddd", seen_warning, seen_warning + "y", shortest_win)).lines()[23]
   expect line.contains("l list") and line.ends_with("q quit")
 }
 
@@ -930,7 +929,7 @@ test "every screen has room to say Not saved, and nothing else moves" {
 
 test "q asks if something is unsaved, and says why, even on the guide or too small a screen" {
   var app = past_the_guide()
-  _ = play(edit app, each("d", "dr>", "d?", "dl", shortest_win, into_the_deep, into_the_deep + "y"))
+  _ = play(edit app, each("d", "dr>", "d?", "dl", shortest_win, seen_warning, seen_warning + "y"))
   attempts = copy app.attempts
   size = each((80, 24), (40, 10))
   expect not quits(edit app, each("q", "qq", "QQQ"), size)
@@ -972,7 +971,7 @@ test "a warning is still up after the question, and the wait for y starts again"
 
 test "a screen that's too small says so, and takes no steps" {
   var app = past_the_guide()
-  expect play(edit app, into_the_deep + "y", each((79, 24), (80, 23))).contains("more room")
+  expect play(edit app, seen_warning + "y", each((79, 24), (80, 23))).contains("more room")
   expect app == past_the_guide()
 }
 
@@ -982,7 +981,7 @@ test "the whole game can be played through, and nothing is ever cut off" {
   for _ in 0..app.attempts.size {
     route = pilot.shortest_route(app.attempt().track.sea) else panic("it can't be won")
     for direction in route {
-      screen = play(edit app, ["w", "s", "a", "d"][Int(direction)])
+      screen = play(edit app, key_for(direction))
       expect not screen.contains("…")
     }
 
