@@ -1,4 +1,4 @@
-// Small seas for tests to play on, the routes that they walk, and a way to compare attempts.
+// Small seas for tests to play on, the routes that they walk, and ways to compare what comes out.
 import ./attempt { Attempt }
 import ./chart { Chart, Direction, Floor, Plan }
 import ./sea { Sea }
@@ -51,3 +51,6 @@ pub fn walked(take start: Sea, route: Str) -> Sea {
   for direction in directions(route) { now = now.after_step(direction) }
   now
 }
+
+// A screen, or a part of one, with just one space between its words.
+pub fn words_of(screen: Str) -> Text { screen.words().list().join(" ") }

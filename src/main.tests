@@ -23,16 +23,18 @@ test "q quits, and the terminal is put back" {
   expect Stdout.out.contains("THE GIANT GOES WADING") and Stdout.out.contains("Ankles")
 }
 
-// Whether the terminal showed this at any time.
-fn has_drawn(text: Str) -> Bool {
+// Plays back all that the program wrote, and returns whether the terminal ever passed this test.
+fn has_ever_shown(is_wanted: fn(tui.Pane) -> Bool) -> Bool {
   var pane = tui.Pane.new(80, 24, 0)
   for piece in Stdout.out.chunks(16) {
     _ = pane.push(piece)
-    if pane.frame(0).text().contains(text) { return true }
+    if is_wanted(pane) { return true }
   }
 
   false
 }
+
+fn has_drawn(text: Str) -> Bool { has_ever_shown(pane => pane.frame(0).text().contains(text)) }
 
 test "a y in the same write as the step floods nothing, but one that answers the warning does" {
   run_as_written()
@@ -81,13 +83,9 @@ test "a depth on pale water is black if the terminal has just 16 colors" {
   Stdin.after(2s, "q")
   expect main() == 0
 
-  var pane = tui.Pane.new(80, 24, 0), has_black_depth = false
-  for piece in Stdout.out.chunks(16) {
-    _ = pane.push(piece)
-    if pane.row(5).any(run => run.text.trim() == "1" and run.style.color is :black) {
-      has_black_depth = true
-    }
-  }
+  has_black_depth = has_ever_shown(pane => {
+    pane.row(5).any(run => run.text.trim() == "1" and run.style.color is :black)
+  })
 
   expect has_black_depth == (term != "xterm-256color")
 }

@@ -5,7 +5,7 @@ import extra/tui
 import server/scenarios {
   HostProcess, main_host, read_file_bytes, remove_file, start_command, wait, write_file,
 }
-import ./helpers { shortest_win }
+import ./helpers { shortest_win, words_of }
 import ./main
 
 with scenarios
@@ -29,7 +29,7 @@ fn press(game: HostProcess, keys: Str = "") -> Text {
   wait(100ms)
   var pane = tui.Pane.new(80, 24, 0)
   _ = pane.push(game.terminal_output().bytes)
-  pane.frame(0).text().words().list().join(" ")
+  words_of(pane.frame(0).text())
 }
 
 fn expect_to_show(game: HostProcess, keys: Str, phrases: [Str]) {

@@ -1,7 +1,7 @@
 // A Session runs the view with no terminal.
 import extra/tui { Frame, InputParser }
 import ./chart { Direction }
-import ./helpers { into_the_deep, is_same_but_for_redo, key_for, shortest_win }
+import ./helpers { into_the_deep, is_same_but_for_redo, key_for, shortest_win, words_of }
 import ./pilot
 
 const right = "\x1b[C"
@@ -497,7 +497,7 @@ test "x puts the water back over the ridge, with the usual news" {
     ("x", "Steps 8 |7526 barrels|Salt Pan 414 barrels|Salt Pan gains 414 barrels over the ridge."),
     ("xx", "Steps 10 |Dab Water 7540 barrels|-1.4 in|Salt Pan 400 barrels|+1.0 in"),
   ] {
-    words = play(edit app, typed).words().list().join(" ")
+    words = words_of(play(edit app, typed))
     for phrase in phrases.split('|') { expect words.contains(phrase) }
   }
 
@@ -512,7 +512,7 @@ fn movements(screen: Str) -> List<Text> {
 test "neither an undo nor turning to a voyage tells an earlier step's news, but a redo does" {
   var app = past_the_guide()
   undone = play(edit app, ">>>ddsssdddwwuu")
-  words = undone.words().list().join(" ")
+  words = words_of(undone)
   for phrase in ["Steps 8 ", "Dab Water 7526 barrels", "Salt Pan 414 barrels"] {
     expect words.contains(phrase)
   }
@@ -830,7 +830,7 @@ test "a capital still works unless it ends an arrow that began within a second" 
 
 // The words in each of the list's rows, with one space between them.
 fn list_rows(screen: Text) -> List<Text> {
-  screen.lines().filter(line => line.contains(" par ")).map(line => line.words().list().join(" "))
+  screen.lines().filter(line => line.contains(" par ")).map(line => words_of(line))
 }
 
 test "the list has each voyage's par, best, star and steps under way" {
@@ -952,7 +952,7 @@ test "the question can be read on a tiny screen, and turned down there" {
   var app = past_the_guide()
   _ = play(edit app, "d")
   screen = play(edit app, "q", (20, 5))
-  expect screen.words().list().join(" ").starts_with("{question} y quits.")
+  expect words_of(screen).starts_with("{question} y quits.")
   expect play(edit app, "d", (20, 5)).contains("room") and play(edit app, "") == screen_after("d")
 }
 
