@@ -1,73 +1,10 @@
-// A Session runs the view with no terminal.
 import extra/tui { Frame, InputParser }
 import ./chart { Direction }
-import ./helpers { into_the_deep, is_same_but_for_redo, key_for, shortest_win, words_of }
-import ./pilot
-
-const right = "\x1b[C"
-
-// These keys raise a warning on the first voyage, and wait until y can confirm it.
-const seen_warning = into_the_deep + "|"
-
-// The save at a q always fails here, so that it asks. sittings.tests has the real saves.
-fn render(edit session: ui.Session, edit app: App, is_save_failing: Bool = false) -> Frame {
-  session.render((edit provider) => with ui.View = edit provider {
-    show(edit app, :true_color, is_save_failing, () => "the disk is full")
-  })
+import ./helpers { is_same_but_for_redo, key_for, shortest_win, words_of }
+import ./view_tests/player {
+  Gesture, Keystroke, back_at_the_brink, idle, keys_with_x, next_frame, offering_redo,
+  past_the_guide, play, render, right, screen_after, seen_warning, stands_at, usual_keys,
 }
-
-// Each timer fires as it falls due, as it does while the real game waits for a key.
-fn idle(edit session: ui.Session, edit app: App, wait: Duration) {
-  var left = wait
-  while session.next_timeout() is some(timeout) and timeout < left {
-    session.advance(timeout)
-    left -= timeout
-    _ = render(edit session, edit app)
-  }
-
-  session.advance(left)
-}
-
-// The next frame, after some time has passed and then some keys have arrived together. A hint
-// that's still wanted after those keys is ready at once.
-fn next_frame(edit session: ui.Session, edit app: App, wait: Duration, typed: Str = "") -> Text {
-  idle(edit session, edit app, wait)
-  session.send_keys(typed, uses_alt: false)
-  screen = render(edit session, edit app).text()
-  app.offer_hint(pilot.hint(app.wanted_hint() else return screen))
-  render(edit session, edit app).text()
-}
-
-// At a `|` the player stops to look. The clock then starts again, so that the ripples stay put.
-fn play(edit app: App, typed: Str, size: (Int, Int) = (80, 24)) -> Text {
-  (burst, rest) = typed.cut('|')
-  var session = ui.Session.new(size)
-  _ = next_frame(edit session, edit app, 0ms)
-  screen = next_frame(edit session, edit app, 0ms, burst)
-  later = rest else return screen
-  _ = next_frame(edit session, edit app, 1s)
-  play(edit app, later, size)
-}
-
-fn past_the_guide() -> App {
-  var app = App.new()
-  _ = play(edit app, "\r")
-  app
-}
-
-fn screen_after(typed: Str) -> Text {
-  var app = past_the_guide()
-  play(edit app, typed)
-}
-
-const usual_keys = "arrows wade  u undo  r restart  h hint  < > voyage  l list  ? guide  q quit"
-const keys_with_x = "arrows  u undo  x redo  r restart  h hint  < > voyage  l list  ? guide  q quit"
-
-// The same screen, as it is when there's something to redo.
-fn offering_redo(screen: Str) -> Text { screen.replace(usual_keys, keys_with_x) }
-
-// The screen after `dd`, as it is when she comes back to it with no step to tell of.
-fn back_at_the_brink() -> Text { screen_after("dd").replace("  up 0.3", "") }
 
 test "the game opens with the guide, and ? brings it back" {
   var app = App.new()
@@ -194,11 +131,11 @@ fn marks(screen: Text) -> List<(Int, Int)> {
   found
 }
 
-type Voyage = Int where 0 <= it < 10
+type VoyageIndex = Int where 0 <= it < 10
 type Walk = [Direction; 12]
 
 test "the map, its marks and the gauges always show the step that she has just tried" (
-  voyage: Voyage,
+  voyage: VoyageIndex,
   walk: Walk,
 ) {
   var app = past_the_guide()
@@ -265,22 +202,12 @@ test "the time that a warning spends on too small a screen doesn't count" {
   expect next_frame(edit session, edit app, 1s, "y").contains("That step would flood")
 }
 
-table Typed | key: Str {
-  right     | "d"
-  left      | "a"
-  yes       | "y"
-  no        | "n"
-  undo      | "u"
-  redo      | "x"
-  restart   | "r"
-  next      | ">"
-  previous  | "<"
-  guide     | "?"
-  list      | "l"
-  quit      | "q"
+data Burst {
+  keystrokes: List<Keystroke> where it.size <= 4,
+  is_after_pause: Bool,
+  is_screen_small: Bool,
 }
 
-data Burst { keys: List<Typed> where it.size <= 4, is_after_pause: Bool, is_screen_small: Bool }
 type Bursts = List<Burst> where it.size <= 12
 
 test "however the keys are bunched, a flood only follows a frame with its warning" (
@@ -290,7 +217,7 @@ test "however the keys are bunched, a flood only follows a frame with its warnin
   _ = next_frame(edit session, edit app, 0ms, "dd")
   for burst in bursts {
     session.resize((80, if burst.is_screen_small { 23 } else { 24 }))
-    typed = burst.keys.map(pressed => pressed.key).join("")
+    typed = burst.keystrokes.map(pressed => pressed.keys).join("")
     screen = next_frame(edit session, edit app, if burst.is_after_pause { 1s } else { 0ms }, typed)
     for attempt in app.attempts {
       expect attempt.outcome() is not :flooded or warned_of.has(attempt.track.sea)
@@ -302,10 +229,10 @@ test "however the keys are bunched, a flood only follows a frame with its warnin
 }
 
 test "after any keys, both of the bytes that Backspace may send do just what u does" (
-  pressed: [Typed; 8],
+  pressed: [Keystroke; 8],
 ) {
   var app = past_the_guide()
-  _ = play(edit app, "dd" + pressed.map(each => each.key).join("") + "|")
+  _ = play(edit app, "dd" + pressed.map(each => each.keys).join("") + "|")
   var undone = copy app
   screen = play(edit undone, "u")
   for byte in ["\x7f", "\x08"] {
@@ -315,15 +242,9 @@ test "after any keys, both of the bytes that Backspace may send do just what u d
 }
 
 // What a player can do about the warning on the first voyage, and still have one to answer.
-table Move   | typed: Str | is_new_warning: Bool {
-  hold_key   | "d"        | false
-  step_again | "nd"       | true
-  restart    | "rddd"     | true
-  come_back  | "<>"       | true
-  guide      | "?"        | false
-  list       | "ll"       | true
-  stay       | "qn"       | true
-}
+type Detour = Gesture
+  where it is :right | :step_again | :wade_again | :peek_back | :guide | :peek_at_list
+    | :nearly_quit
 
 table Span | time: Duration {
   instant  | 0ms
@@ -333,8 +254,8 @@ table Span | time: Duration {
   long     | 1s
 }
 
-// A move's keys take `work` to handle. Only then is their frame drawn, and it stays up for `look`.
-data Turn { move: Move, work: Span, look: Span }
+// A detour takes `work` to handle. Only then is its frame drawn, and that stays up for `look`.
+data Turn { detour: Detour, work: Span, look: Span }
 
 fn would_y_flood(take session: ui.Session, take app: App) -> Bool {
   _ = next_frame(edit session, edit app, 0ms, "y")
@@ -347,10 +268,11 @@ test "however slow the keys are to handle, y works only after a fifth of a secon
   var app = past_the_guide(), session = ui.Session.new((80, 24)), looked = 0ms, is_drawn = true
   _ = next_frame(edit session, edit app, 0ms, "ddd")
   for turn in turns {
-    screen = next_frame(edit session, edit app, 0ms, turn.move.typed)
+    screen = next_frame(edit session, edit app, 0ms, turn.detour.keys)
     session.advance(turn.work.time)
     if is_drawn {
-      looked = if turn.move.is_new_warning { 0ms } else { looked + turn.work.time }
+      is_same_warning = turn.detour is :right | :guide
+      looked = if is_same_warning { looked + turn.work.time } else { 0ms }
     }
 
     is_drawn = screen.contains("That step would flood")
@@ -419,11 +341,6 @@ test "only a win in par is called the shortest, and one win doesn't keep her pro
 
 test "r starts again" {
   expect screen_after(seen_warning + each("r", "yr")) == screen_after("")
-}
-
-// Whether the heading has this count of steps, and a gauge has this level.
-fn stands_at(screen: Str, steps: Int, level: Str) -> Bool {
-  screen.contains("Steps {steps} ") and screen.contains("≈≈≈ {level} in")
 }
 
 test "u takes back the restart of a voyage that was won" {
@@ -548,20 +465,14 @@ test "a barge that grounds as it's pushed is marked as stuck, with no news" {
   expect screen.lines()[20..23].all(line => line.is_blank())
 }
 
-table Deed  | keys: Str | may_step: Bool | turns: Bool {
-  up        | "w"       | true           | false
-  down      | "s"       | true           | false
-  left      | "a"       | true           | false
-  right     | "d"       | true           | false
-  yes       | "|y"      | true           | false
-  redo      | "x"       | true           | false
-  no        | "n"       | false          | false
-  undo      | "u"       | false          | false
-  restart   | "r"       | false          | false
-  look      | "ll?\rqn" | false          | false
-  come_back | "><"      | false          | true
-  choose    | "l\r"     | false          | true
+fn may_step(gesture: Gesture) -> Bool {
+  gesture is :up | :down | :left | :right | :look_then_yes | :redo
 }
+
+fn turns_to_a_voyage(gesture: Gesture) -> Bool { gesture is :peek_ahead | :choose_same }
+
+type Deed = Gesture
+  where may_step(it) or turns_to_a_voyage(it) or it is :no | :undo | :restart | :look_around
 
 // The first is beside a flood, and the second beside a spill.
 table Scene | keys: Str {
@@ -582,9 +493,9 @@ test "whatever she does, the news and the gauges tell only of what has just happ
     was = copy app.attempt()
     screen = play(edit app, deed.keys)
     now = app.attempt()
-    if deed.may_step and now.steps() == was.steps() + 1 {
+    if may_step(deed) and now.steps() == was.steps() + 1 {
       from = was.track.sea
-    } else if deed.turns or now != was {
+    } else if turns_to_a_voyage(deed) or now != was {
       from = now.track.sea
     }
 
@@ -682,19 +593,10 @@ test "a hint gives the next step, or says that no way is left" {
   expect screen_after("wdddwddsdsdddsaah").contains("no dry way")
 }
 
-// What may come while a hint is on its way.
-table Meanwhile | keys: Str {
-  ask           | "h"
-  step          | "w"
-  step_back     | "s"
-  undo          | "u"
-  redo          | "x"
-  restart       | "r"
-  next          | ">"
-  come_back     | "><"
-  list_next     | "ls\r"
-  answer        | ""
-}
+// What she may do while a hint is on its way. The searches only end when she waits.
+type Meanwhile = Gesture
+  where it is :hint | :up | :down | :undo | :redo | :restart | :next | :peek_ahead | :choose_next
+    | :wait
 
 test "however late a hint comes, it's only shown if it's wanted, and where it was asked for" (
   events: [Meanwhile; 8],
@@ -705,9 +607,9 @@ test "however late a hint comes, it's only shown if it's wanted, and where it wa
   for event in events {
     session.send_keys(event.keys)
     before = render(edit session, edit app).text()
-    if event is :ask { asked.push_unique(app.attempt().track.sea) }
-    if event is not :ask | :answer { expect not before.contains("A gull") }
-    if event is not :answer { continue }
+    if event is :hint { asked.push_unique(app.attempt().track.sea) }
+    if event is not :hint | :wait { expect not before.contains("A gull") }
+    if event is not :wait { continue }
 
     // Every search that was ever begun ends now.
     is_wanted = app.wanted_hint() is not none
