@@ -57,10 +57,6 @@ test "the guide fits, explains par, and has each picture by its name and apart f
   }
 }
 
-test "a warning can't be confirmed while the guide hides it" {
-  expect screen_after(seen_warning + "?y\r") == screen_after(seen_warning)
-}
-
 test "arrows and letters both move her" {
   expect screen_after(right).contains("Steps 1 ")
   expect screen_after(right) == screen_after("d")
@@ -91,25 +87,6 @@ test "the screen tells the news of the last step, and not an older refusal or hi
 test "a step that's refused says why, and doesn't count" {
   screen = screen_after("aa")
   expect screen.contains("The map ends here.") and screen.contains("Steps 1 ")
-}
-
-test "a flood is shown before it's confirmed, just as it will be" {
-  warned = screen_after(seen_warning)
-  expect warned.contains("That step would flood Eelwick") and warned.contains("Steps 2 ")
-  expect warned.contains("▄!!!▄")
-
-  flooded = screen_after(seen_warning + "y")
-  expect flooded.contains("Eelwick is flooded.") and flooded.contains("Steps 3 ")
-  expect warned.lines()[4..20] == flooded.lines()[4..20]
-}
-
-test "a warning and a flood name just the villages that are under water" {
-  // Lastholm is the first village on the last voyage's map, and Brine is the second.
-  (route, names, verb) =
-    each(("<wdsdwawdsddddsd", "Brine", "is"), ("<dwdddddsdsd", "Lastholm and Brine", "are"))
-
-  expect screen_after(route).contains("That step would flood {names}, as you can see.")
-  expect screen_after(route + "|y").lines()[20] == "{names} {verb} flooded."
 }
 
 test "a red ! marks the step that would flood, from where she stands now" {
@@ -164,70 +141,6 @@ test "the map, its marks and the gauges always show the step that she has just t
   }
 }
 
-test "a y that arrives with the step leaves the warning up, to be seen and answered" {
-  // The last three replace a warning that has been seen, or come back to it from another voyage.
-  typed = each("dd|dy", "dddyyy", "ddd?|\ry", "ddd|ndy", "ddd|rdddy", "ddd|<>y")
-  expect screen_after(typed).contains("That step would flood Eelwick")
-  expect screen_after(typed + "|y").contains("Eelwick is flooded.")
-}
-
-test "y is offered and taken a fifth of a second after the warning, even if its key is held" {
-  var app = past_the_guide(), session = ui.Session.new((80, 24))
-  expect not next_frame(edit session, edit app, 0ms, "ddd").contains("y flood it")
-
-  early = next_frame(edit session, edit app, 199ms, "dy")
-  expect early.contains("That step would flood") and not early.contains("y flood it")
-
-  // It takes a millisecond to find out that the warning is drawn.
-  expect next_frame(edit session, edit app, 2ms, "d").contains("y flood it")
-  expect next_frame(edit session, edit app, 0ms, "dy").contains("Eelwick is flooded.")
-}
-
-test "the time spent on one voyage's warning doesn't count for another's" {
-  var app = past_the_guide(), session = ui.Session.new((80, 24))
-  _ = play(edit app, "<dwdddddsdsd")
-  _ = play(edit app, "<".repeat(9))
-  _ = next_frame(edit session, edit app, 0ms, "ddd")
-  _ = next_frame(edit session, edit app, 199ms, "<")
-  expect next_frame(edit session, edit app, 199ms, "y").contains("That step would flood Lastholm")
-}
-
-test "the time that a warning spends on too small a screen doesn't count" {
-  var app = past_the_guide(), session = ui.Session.new((80, 24))
-  _ = next_frame(edit session, edit app, 0ms, "ddd")
-  session.resize((80, 23))
-  _ = next_frame(edit session, edit app, 0ms)
-  _ = next_frame(edit session, edit app, 1s)
-  session.resize((80, 24))
-  expect next_frame(edit session, edit app, 1s, "y").contains("That step would flood")
-}
-
-data Burst {
-  keystrokes: List<Keystroke> where it.size <= 4,
-  is_after_pause: Bool,
-  is_screen_small: Bool,
-}
-
-type Bursts = List<Burst> where it.size <= 12
-
-test "however the keys are bunched, a flood only follows a frame with its warning" (
-  bursts: Bursts,
-) {
-  var app = past_the_guide(), session = ui.Session.new((80, 24)), warned_of = List<Sea>()
-  _ = next_frame(edit session, edit app, 0ms, "dd")
-  for burst in bursts {
-    session.resize((80, if burst.is_screen_small { 23 } else { 24 }))
-    typed = burst.keystrokes.map(pressed => pressed.keys).join("")
-    screen = next_frame(edit session, edit app, if burst.is_after_pause { 1s } else { 0ms }, typed)
-    for attempt in app.attempts {
-      expect attempt.outcome() is not :flooded or warned_of.has(attempt.track.sea)
-    }
-
-    if session.has_quit() { return }
-    if screen.contains("That step would flood") { warned_of.push(app.attempt().shown()) }
-  }
-}
-
 test "after any keys, both of the bytes that Backspace may send do just what u does" (
   pressed: [Keystroke; 8],
 ) {
@@ -239,68 +152,6 @@ test "after any keys, both of the bytes that Backspace may send do just what u d
     var erased = copy app
     expect play(edit erased, byte) == screen and erased == undone
   }
-}
-
-// What a player can do about the warning on the first voyage, and still have one to answer.
-type Detour = Gesture
-  where it is :right | :step_again | :wade_again | :peek_back | :guide | :peek_at_list
-    | :nearly_quit
-
-table Span | time: Duration {
-  instant  | 0ms
-  short    | 100ms
-  nearly   | 199ms
-  enough   | 201ms
-  long     | 1s
-}
-
-// A detour takes `work` to handle. Only then is its frame drawn, and that stays up for `look`.
-data Turn { detour: Detour, work: Span, look: Span }
-
-fn would_y_flood(take session: ui.Session, take app: App) -> Bool {
-  _ = next_frame(edit session, edit app, 0ms, "y")
-  app.attempt().outcome() is :flooded
-}
-
-test "however slow the keys are to handle, y works only after a fifth of a second's look" (
-  turns: [Turn; 6],
-) {
-  var app = past_the_guide(), session = ui.Session.new((80, 24)), looked = 0ms, is_drawn = true
-  _ = next_frame(edit session, edit app, 0ms, "ddd")
-  for turn in turns {
-    screen = next_frame(edit session, edit app, 0ms, turn.detour.keys)
-    session.advance(turn.work.time)
-    if is_drawn {
-      is_same_warning = turn.detour is :right | :guide
-      looked = if is_same_warning { looked + turn.work.time } else { 0ms }
-    }
-
-    is_drawn = screen.contains("That step would flood")
-    idle(edit session, edit app, turn.look.time)
-    if is_drawn { looked += turn.look.time }
-
-    if not is_drawn or looked < 200ms { expect not would_y_flood(session, app) }
-    if is_drawn and turn.look.time > 200ms { expect would_y_flood(session, app) }
-  }
-}
-
-test "holding the key down or pressing Enter leaves the warning up" {
-  expect screen_after(seen_warning + "h") == screen_after(seen_warning)
-  expect screen_after(seen_warning + "ddd\r ") == screen_after(seen_warning)
-}
-
-test "a warning can be turned down, and a flood undone" {
-  expect screen_after(seen_warning + each("n", "u", "a", "w", "\x1b")) == back_at_the_brink()
-  expect screen_after(seen_warning + each("yu", "yddu")) == offering_redo(back_at_the_brink())
-}
-
-test "she takes no more steps once a voyage is won or flooded" {
-  ending = each(seen_warning + "y", shortest_win)
-  expect screen_after(ending + each("w", "a", "s", "d", "h")) == screen_after(ending)
-}
-
-test "Enter doesn't lead on from a flood" {
-  expect screen_after(seen_warning + "y\r").contains("Eelwick is flooded.")
 }
 
 test "the heading counts a voyage once it has a best" {
@@ -785,39 +636,6 @@ test "the bottom line always offers the list, and fits" {
   expect line.contains("l list") and line.ends_with("q quit")
 }
 
-test "a warning is still up after the list, and the wait for y starts again" {
-  var app = past_the_guide(), session = ui.Session.new((80, 24))
-  _ = next_frame(edit session, edit app, 0ms, "ddd")
-  expect next_frame(edit session, edit app, 1s).contains("y flood it")
-  listed = next_frame(edit session, edit app, 0ms, "l")
-  expect next_frame(edit session, edit app, 1s, "y") == listed
-
-  screen = next_frame(edit session, edit app, 0ms, each("ly", "\ry", "\x1by"))
-  expect screen.contains("That step would flood") and screen.contains("Steps 2 ")
-  expect not next_frame(edit session, edit app, 199ms, "y").contains("y flood it")
-  expect next_frame(edit session, edit app, 2ms, "y").contains("Eelwick is flooded.")
-}
-
-const question = "Your progress will be lost. Quit?"
-
-fn quits(edit app: App, typed: Str, size: (Int, Int) = (80, 24)) -> Bool {
-  var session = ui.Session.new(size)
-  _ = next_frame(edit session, edit app, 0ms)
-  _ = next_frame(edit session, edit app, 0ms, typed)
-  session.has_quit()
-}
-
-test "q quits at once if everything is saved" {
-  var app = App.new(), session = ui.Session.new(each((80, 24), (40, 10)))
-  _ = play(edit app, each("", "\r", "\rdu", "\rdruu", "\rrr", "\rh>a", "\rdr>", "\rddd", "\rdl"))
-  session.send_keys(each("q", "Q"))
-  _ = session.render((edit provider) => with ui.View = edit provider {
-    show(edit app, :true_color, false, () => none)
-  })
-
-  expect session.has_quit()
-}
-
 test "every screen has room to say Not saved, and nothing else moves" {
   var app = past_the_guide()
   _ = play(edit app, ">".repeat(each(0..10)) + each("", "l", "?", "?>"))
@@ -827,48 +645,6 @@ test "every screen has room to say Not saved, and nothing else moves" {
   expect lines.count(line => line.trim() == "Not saved") == 1
   expect lines.map(line => if line.contains("Not saved") { "" } else { line }).join("\n").trim_end()
     == play(edit app, "", size).trim_end()
-}
-
-test "q asks if something is unsaved, and says why, even on the guide or too small a screen" {
-  var app = past_the_guide()
-  _ = play(edit app, each("d", "dr>", "d?", "dl", shortest_win, seen_warning, seen_warning + "y"))
-  attempts = copy app.attempts
-  size = each((80, 24), (40, 10))
-  expect not quits(edit app, each("q", "qq", "QQQ"), size)
-  screen = play(edit app, "", size)
-  expect screen.contains(question) and screen.contains("Not saved: the disk is full")
-  expect quits(edit app, each("y", "Y", "yy"), size) and app.attempts == attempts
-}
-
-test "any other key returns from the question, and does nothing else" {
-  before = each("dr>", "dh", "d?", "d?>", "dls", shortest_win)
-  key = each("d", "n", "u", "r", "h", ">", "?", "é", "\r", "\t", "\x1b", "\x7f", "\x19", right)
-  expect screen_after(before + "qq" + key) == screen_after(before)
-}
-
-test "a key that arrives with the answer counts as usual" {
-  expect screen_after("dqnd") == screen_after("dd")
-}
-
-test "the question can be read on a tiny screen, and turned down there" {
-  var app = past_the_guide()
-  _ = play(edit app, "d")
-  screen = play(edit app, "q", (20, 5))
-  expect words_of(screen).starts_with("{question} y quits.")
-  expect play(edit app, "d", (20, 5)).contains("room") and play(edit app, "") == screen_after("d")
-}
-
-test "a warning is still up after the question, and the wait for y starts again" {
-  var app = past_the_guide(), session = ui.Session.new((80, 24))
-  _ = next_frame(edit session, edit app, 0ms, "ddd")
-  expect next_frame(edit session, edit app, 1s).contains("y flood it")
-  expect next_frame(edit session, edit app, 0ms, "q").contains(question)
-
-  screen = next_frame(edit session, edit app, each(0ms, 1s), each("ny", "ay", "\x1by"))
-  expect screen.contains("That step would flood") and screen.contains("Steps 2 ")
-  expect not next_frame(edit session, edit app, 199ms, "y").contains("y flood it")
-  expect next_frame(edit session, edit app, 2ms, "y").contains("Eelwick is flooded.")
-  expect not session.has_quit()
 }
 
 test "a screen that's too small says so, and takes no steps" {
@@ -902,17 +678,4 @@ test "the whole game can be played through, and nothing is ever cut off" {
 
   // Her promise goes by the bests, so a restart of another voyage doesn't break it.
   expect play(edit app, ">r<").contains("Her promise is kept")
-}
-
-test "no keys but y flood a village, on a screen of any size" (
-  choices: List<u8>,
-  columns: u8,
-  rows: u8,
-) {
-  set_time_limit(120s)  // A long input asks for many hints, and each is a search.
-  letters = "wasdwasdddduxrn><h?lq\r|"
-  var app = past_the_guide()
-  _ = play(edit app, choices.map(choice => "{Char(letters[choice % letters.size])}").join(""))
-  expect app.attempts.all(attempt => attempt.outcome() is not :flooded)
-  _ = play(edit app, "", (Int(columns), Int(rows)))
 }

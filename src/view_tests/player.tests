@@ -11,6 +11,8 @@ pub const right = "\x1b[C"
 // These keys raise a warning on the first voyage, and wait until y can confirm it.
 pub const seen_warning = into_the_deep + "|"
 
+pub const quit_question = "Your progress will be lost. Quit?"
+
 // The save at a q always fails here, so that it asks. sittings.tests has the real saves.
 pub fn render(edit session: ui.Session, edit app: App, is_save_failing: Bool = false) -> Frame {
   session.render((edit provider) => with ui.View = edit provider {
