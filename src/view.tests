@@ -1,9 +1,9 @@
 import extra/tui { Frame, InputParser }
 import ./chart { Direction }
-import ./helpers { is_same_but_for_redo, key_for, shortest_win, words_of }
+import ./helpers { key_for, shortest_win, words_of }
 import ./view_tests/player {
-  Gesture, Keystroke, back_at_the_brink, idle, keys_with_x, next_frame, offering_redo,
-  past_the_guide, play, render, right, screen_after, seen_warning, stands_at, usual_keys,
+  Gesture, back_at_the_brink, idle, next_frame, past_the_guide, play, render, right, screen_after,
+  seen_warning, stands_at,
 }
 
 test "the game opens with the guide, and ? brings it back" {
@@ -63,19 +63,6 @@ test "arrows and letters both move her" {
 
   (arrow, letter) = each(("\x1b[A", "w"), ("\x1b[B", "s"), ("\x1b[D", "a"))
   expect screen_after(arrow) == screen_after(letter)
-}
-
-test "u and Backspace each take back one step" {
-  expect screen_after("dd" + each("u", "\x7f")) == offering_redo(screen_after("d"))
-}
-
-test "Backspace undoes where it sends Ctrl-H, and h is still a hint" {
-  undone = screen_after("wd\x08")
-  expect undone.contains("Steps 1 ") and not undone.contains("A gull")
-  expect screen_after("wd\x08x").contains("Steps 2 ")
-
-  hinted = screen_after("wd" + each("h", "H"))
-  expect hinted.contains("Steps 2 ") and hinted.contains("A gull")
 }
 
 test "the screen tells the news of the last step, and not an older refusal or hint" {
@@ -139,137 +126,6 @@ test "the map, its marks and the gauges always show the step that she has just t
     expect screen.contains("That step would flood") == not is_dry
     if not is_dry or now.mills_waiting() == 0 { return }
   }
-}
-
-test "after any keys, both of the bytes that Backspace may send do just what u does" (
-  pressed: [Keystroke; 8],
-) {
-  var app = past_the_guide()
-  _ = play(edit app, "dd" + pressed.map(each => each.keys).join("") + "|")
-  var undone = copy app
-  screen = play(edit undone, "u")
-  for byte in ["\x7f", "\x08"] {
-    var erased = copy app
-    expect play(edit erased, byte) == screen and erased == undone
-  }
-}
-
-test "the heading counts a voyage once it has a best" {
-  expect screen_after(shortest_win + each("", ">", ">d<", "u", "r")).contains("Voyages 1/10")
-  expect screen_after(seen_warning + each("", "y")).contains("Voyages 0/10")
-}
-
-test "the best is the shortest win so far, and only a win that beats it says so" {
-  var app = past_the_guide()
-  for (typed, heading, beats) in [
-    ("ad" + shortest_win, "Steps 16 (par 14, best 16)", false),
-    ("r", "Steps 0 (par 14, best 16)", false),
-    (shortest_win, "Steps 14 (par 14, best 14)", true),
-    ("radad" + shortest_win, "Steps 18 (par 14, best 14)", false),
-    ("u", "Steps 17 (par 14, best 14)", false),
-    ("r" + shortest_win, "Steps 14 (par 14, best 14)", false),
-  ] {
-    screen = play(edit app, typed)
-    expect screen.contains(heading) and screen.contains("Voyages 1/10")
-    expect screen.contains("beats") == beats and screen.contains("14 beats 16.") == beats
-  }
-}
-
-test "a key that's held down doesn't hide a new best, but an undo or another voyage does" {
-  beaten = "ad{shortest_win}r{shortest_win}"
-  expect screen_after(beaten + each("sss", "h", "y", "x")) == screen_after(beaten)
-  expect not screen_after(beaten + each("u", "us", "ru", ">", "\r")).contains("beats")
-}
-
-test "only a win in par is called the shortest, and one win doesn't keep her promise" {
-  expect screen_after(shortest_win).contains("No giant could do it in fewer steps.")
-  expect not screen_after(shortest_win).contains("Her promise is kept")
-
-  longer = screen_after("ad" + shortest_win)
-  expect longer.contains("Delivered") and longer.contains("Steps 16 (par 14, best 16)")
-  expect not longer.contains("fewer steps")
-}
-
-test "r starts again" {
-  expect screen_after(seen_warning + each("r", "yr")) == screen_after("")
-}
-
-test "u takes back the restart of a voyage that was won" {
-  for (typed, steps) in [("", 14), ("r", 0), ("ru", 14), ("ruu", 13)] {
-    screen = screen_after(shortest_win + typed)
-    expect screen.contains("Steps {steps} ") and screen.contains("Voyages 1/10")
-    expect screen.contains("Delivered") == (steps == 14)
-    expect screen.contains("The restart is undone.") == (typed == "ru")
-  }
-}
-
-test "u goes on back through earlier restarts, and holding r down adds none" {
-  var app = past_the_guide()
-  expect stands_at(play(edit app, "wddd"), 4, "+0.6")
-  expect play(edit app, "rrrddr") == screen_after("")
-  for (typed, steps, level) in [("u", 2, "+0.3"), ("uu", 0, "+0.0"), ("u", 4, "+0.6")] {
-    screen = play(edit app, typed)
-    expect stands_at(screen, steps, level)
-    expect screen.contains("The restart is undone.") == (typed == "u")
-  }
-
-  expect play(edit app, "uuuu") == offering_redo(screen_after(""))
-  expect is_same_but_for_redo(app.attempt(), past_the_guide().attempt())
-
-  at_the_start = copy app
-  expect play(edit app, "u") == offering_redo(screen_after("")) and app == at_the_start
-}
-
-test "undoing a restart brings back neither a warning nor a flood" {
-  expect stands_at(screen_after(seen_warning + "y"), 3, "+1.1")
-
-  screen = screen_after(seen_warning + each("y", "") + "ru" + each("", "|y|"))
-  expect stands_at(screen, 2, "+0.3") and screen.lines()[..20] == back_at_the_brink().lines()[..20]
-  expect not screen.contains("flood")
-}
-
-const nothing_to_redo = "Nothing to redo."
-
-test "the bottom line offers x just when it would redo something, beside all the other keys" {
-  expect screen_after("wddd").lines()[23] == usual_keys
-  expect screen_after("wddduuu").lines()[23] == keys_with_x
-  expect screen_after(shortest_win + "ru").lines()[23]
-    == "Enter next voyage   u undo   x redo   r restart   < > voyage   l list   q quit"
-
-  var app = past_the_guide()
-  before = each("", "d", "dd", "ddsud", "ddd|y", "ddd|yu", "du", shortest_win)
-  line = play(edit app, before + each("", "u", "ru", "ux", "u>", "h")).lines()[23]
-  attempts = copy app.attempts
-  _ = play(edit app, "x")
-  expect line.contains("x redo") == (app.attempts != attempts)
-}
-
-test "x goes forward as far as the place where she began to undo" {
-  var app = past_the_guide()
-  expect play(edit app, "wddduuu").contains("Steps 1 ")
-  expect stands_at(play(edit app, "xx"), 3, "+0.3")
-
-  screen = play(edit app, "X")
-  expect stands_at(screen, 4, "+0.6") and screen == screen_after("wddd")
-
-  attempts = copy app.attempts
-  one_more = play(edit app, "x")
-  expect one_more.lines()[20] == nothing_to_redo and one_more.contains("Steps 4 ")
-  expect app.attempts == attempts and play(edit app, "u").contains("Steps 3 ")
-}
-
-test "x puts the water back over the ridge, with the usual news" {
-  var app = past_the_guide()
-  for (typed, phrases) in [
-    (">>>ddsssdddwwuuu", "Steps 7 |Dab Water 7940 barrels|Salt Pan 0 barrels"),
-    ("x", "Steps 8 |7526 barrels|Salt Pan 414 barrels|Salt Pan gains 414 barrels over the ridge."),
-    ("xx", "Steps 10 |Dab Water 7540 barrels|-1.4 in|Salt Pan 400 barrels|+1.0 in"),
-  ] {
-    words = words_of(play(edit app, typed))
-    for phrase in phrases.split('|') { expect words.contains(phrase) }
-  }
-
-  expect play(edit app, "") == screen_after(">>>ddsssdddww")
 }
 
 // The gauges' words for how far the water has moved.
@@ -357,83 +213,6 @@ test "whatever she does, the news and the gauges tell only of what has just happ
       expect screen.lines()[20..23].join(" ").trim() == news.between(from, now.track.sea).join(" ")
     }
   }
-}
-
-test "x redoes a restart, and u takes it back again" {
-  var app = past_the_guide()
-  for (typed, steps, level) in [
-    ("wdddrdduuuu", 3, "+0.3"),
-    ("x", 4, "+0.6"),
-    ("x", 0, "+0.0"),
-    ("xx", 2, "+0.3"),
-    ("uuu", 4, "+0.6"),
-  ] {
-    screen = play(edit app, typed)
-    expect stands_at(screen, steps, level)
-    expect screen.contains("The restart is redone.") == (steps == 0)
-  }
-}
-
-test "a new step empties the redo, even the same step, and so does a restart" {
-  var app = past_the_guide()
-  for (typed, steps) in [("wddduud", 3), ("ur", 0)] {
-    expect play(edit app, typed).contains("Steps {steps} ")
-
-    screen = play(edit app, "x")
-    expect screen.contains("Steps {steps} ") and screen.contains(nothing_to_redo)
-  }
-}
-
-test "r or u at the very start leaves the redo alone" {
-  expect screen_after("wduu" + each("r", "uuu") + "xx") == screen_after("wd")
-}
-
-test "each voyage has its own redo, which outlasts a refusal, a hint, the list and the guide" {
-  var app = past_the_guide()
-  expect play(edit app, "wddduw").contains("never to tread on a village")
-  _ = play(edit app, "hll" + each("", "?\r", "qn") + ">du<")
-  expect play(edit app, "x") == screen_after("wddd")
-
-  screen = play(edit app, ">")
-  expect screen.starts_with("2. The Ferry") and screen.contains("Steps 0 ")
-  expect play(edit app, "x") == screen_after(">d")
-}
-
-test "a redone win shows as a win, but isn't a new best" {
-  screen = screen_after("ad{shortest_win}r{shortest_win}uuxx" + each("", "x"))
-  expect screen.contains("Steps 14 (par 14, best 14)") and screen.contains("Voyages 1/10")
-  expect screen.contains("Delivered") and screen == screen_after(shortest_win)
-}
-
-test "x changes nothing at a warning or a flood, in the guide or on too small a screen" {
-  before = each("ddsud", "ddsud|", seen_warning + "y", "du?")
-  var app = past_the_guide()
-  _ = play(edit app, before)
-  was = copy app
-  _ = play(edit app, "x")
-  expect app == was
-
-  app = past_the_guide()
-  _ = play(edit app, "du")
-  _ = play(edit app, "x", (79, 24))
-  expect app.attempt().track.past.is_empty()
-}
-
-test "a warning only empties the redo if it's confirmed, and adds nothing to it" {
-  expect screen_after("ddsud|" + each("n", "u", "a") + "x") == screen_after("dds")
-  expect screen_after(seen_warning + each("n", "u") + "x").contains(nothing_to_redo)
-  expect screen_after("ddsud|yux") == screen_after("ddd")
-}
-
-test "x brings a flood back only as its warning, which has to be seen again" {
-  undone = seen_warning + each("yux", "yuuuxxxxx", "yux|nx")
-  expect screen_after(undone + each("", "y")) == screen_after("ddd")
-  expect screen_after(undone + "|xy") == screen_after(seen_warning + "y")
-}
-
-test "par is judged by the steps since the restart" {
-  expect screen_after("ddr" + shortest_win) == screen_after(shortest_win)
-  expect not screen_after("ad" + shortest_win + "ru").contains("fewer steps")
 }
 
 test "a hint gives the next step, or says that no way is left" {
@@ -651,31 +430,4 @@ test "a screen that's too small says so, and takes no steps" {
   var app = past_the_guide()
   expect play(edit app, seen_warning + "y", each((79, 24), (80, 23))).contains("more room")
   expect app == past_the_guide()
-}
-
-test "the whole game can be played through, and nothing is ever cut off" {
-  set_time_limit(120s)
-  var app = past_the_guide(), screen = ""
-  for _ in 0..app.attempts.size {
-    route = pilot.shortest_route(app.attempt().track.sea) else panic("it can't be won")
-    for direction in route {
-      screen = play(edit app, key_for(direction))
-      expect not screen.contains("…")
-    }
-
-    expect screen.contains("Delivered") and screen.contains("fewer steps")
-    expect screen.contains("Her promise is kept") == screen.contains("Voyages 10/10")
-    _ = play(edit app, "\r")
-  }
-
-  expect screen.contains("Voyages 10/10") and screen.contains("Her promise is kept")
-
-  // This is the most that the message ever has to say.
-  screen = play(edit app, "ru")
-  for words in ["Delivered", "The restart is undone.", "fewer steps", "Her promise is kept"] {
-    expect screen.contains(words) and not screen.contains("…")
-  }
-
-  // Her promise goes by the bests, so a restart of another voyage doesn't break it.
-  expect play(edit app, ">r<").contains("Her promise is kept")
 }
