@@ -25,15 +25,32 @@ pub table Clash | message: Str {
   replaced      | "something else has written to it since this game began"
 }
 
+// Something else may replace the file at any time. So the game saves only over the bytes that it
+// expects, or over one of its own recent writes, and takes any others for a replacement.
 pub type LogbookFile {
   place: Place,
   // This is none until the game can write in the folder.
   lock: io.Lock? = none,
-  // What the file held when this game opened it or last saved it, or none if there was no file.
-  kept: List<u8>? = none,
-  // What else this game may save over: its last try, and what that found there if it was an earlier
-  // one. A save that fails may still have replaced the file.
-  own: List<List<u8>> = [],
+  // What the file should hold: what this game opened or last saved, or none if there was no file.
+  expected: List<u8>? = none,
+  own_writes: OwnWrites = OwnWrites {},
+}
+
+// This is what lets a game save over its own previous save. The logbook that it opened is never one
+// of these, so once the game has saved, a copy of that counts as a replacement.
+type OwnWrites {
+  // What this game last tried to write. A save that fails may still have replaced the file.
+  last_try: List<u8>? = none,
+  // What that try found in the file, if this game had written it. The file may still have it if the
+  // try failed, and has it again if someone puts a copy back.
+  previous: List<u8>? = none,
+}
+
+fn OwnWrites.has(self, contents: [u8]) -> Bool { @last_try == contents or @previous == contents }
+
+fn OwnWrites.record_try(edit self, contents: [u8], found: [u8]?) {
+  @previous = if found is some(bytes) and @has(bytes) { bytes } else { none }
+  @last_try = contents
 }
 
 // Takes the file for this game, and returns it with its logbook, if it has one yet.
@@ -45,7 +62,7 @@ pub fn open(place: Place) -> (LogbookFile, Logbook?) {
   file.take_lock() catch io.Error(_) {}  // Each save tries again, and reports a failure.
 
   contents = read(place.path) else return (file, none)
-  file.kept = contents
+  file.expected = contents
   (file, logbook.decode(contents))
 }
 
@@ -78,22 +95,24 @@ pub fn LogbookFile.save(edit self, latest: Logbook) {
   // The lock isn't enough, since another game may have come and gone before this one could take it.
   contents = logbook.encode(latest)
   io.update(@place.path, wait: 0s, found => {
-    if found is some(bytes) and @kept != bytes and not @own.has(bytes) { fail Clash.replaced }
-    @own.retain(bytes => found == bytes)
-    @own.push(contents)
+    if found is some(bytes) and @expected != bytes and not @own_writes.has(bytes) {
+      fail Clash.replaced
+    }
+
+    @own_writes.record_try(contents, found)
     copy contents
   })
 
-  @kept = contents
+  @expected = contents
 }
 
 // Whether the file is now as it was when this game opened it or last saved it.
 pub fn LogbookFile.is_intact(self) -> Bool {
   found = read(@place.path) catch _ { return false }
-  found == @kept
+  found == @expected
 }
 
 // Whether this is the logbook that the game opened or last saved, and the file still has it.
 pub fn LogbookFile.holds(self, latest: Logbook) -> Bool {
-  @kept == logbook.encode(latest) and @is_intact()
+  @expected == logbook.encode(latest) and @is_intact()
 }
