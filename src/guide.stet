@@ -6,6 +6,7 @@ import ./app { GuidePage }
 import ./board
 import ./chart { Chart, Plan }
 import ./sea { Sea }
+import ./styles
 
 // The pictures are the top row of this map, in the order of `captions`.
 const samples = Plan {
@@ -56,7 +57,7 @@ table contents(page: GuidePage) -> Contents {
 // `status` draws one row.
 pub fn show(which: GuidePage, palette: ColorSupport, status: fn()) {
   page = contents(which)
-  ui.label("THE GIANT GOES WADING", style: Style { color: :yellow, bold: true }, align: :center)
+  ui.label("THE GIANT GOES WADING", style: styles.title, align: :center)
   ui.column(height: :fixed(4), () => {
     ui.text(page.opening)
     status()
@@ -69,9 +70,9 @@ pub fn show(which: GuidePage, palette: ColorSupport, status: fn()) {
       row = place * (board.square_rows + 1)
       frame.put_frame(2, row, board.picture(sea, page.start + place, 0, palette))
       frame.put(board.square_columns + 4, row, name, Style { bold: true })
-      frame.put(board.square_columns + 4, row + 1, caption, Style { dim: true })
+      frame.put(board.square_columns + 4, row + 1, caption, styles.quiet)
     }
   })
 
-  ui.label("Enter play   {page.key_help}   q quit", style: Style { dim: true })
+  ui.label("Enter play   {page.key_help}   q quit", style: styles.quiet)
 }

@@ -2,7 +2,7 @@
 import bytes { encode_to, try_decode }
 import colors { ColorSupport }
 import extra/term_ui as ui
-import extra/tui { Key, Style }
+import extra/tui { Key }
 import ./app { App, Command, Notice }
 import ./attempt { Attempt }
 import ./board
@@ -12,6 +12,7 @@ import ./news
 import ./pilot
 import ./sea { Sea }
 import ./split_arrow
+import ./styles
 import ./voyage_list
 
 const min_columns = 80
@@ -20,11 +21,6 @@ const beat_time = 700ms
 
 // Nobody reacts to a warning faster than this, so an earlier y was typed without seeing it.
 const time_to_see = 200ms
-
-const alarm = Style { color: :red, bold: true }
-const cheer = Style { color: :green, bold: true }
-const advice = Style { color: :yellow }
-const quiet = Style { dim: true }
 
 const keys: List<(Key, Command)> = [
   (:up, :go(:up)),
@@ -104,7 +100,7 @@ pub fn show(
 }
 
 fn save_status(is_failing: Bool) {
-  ui.label(if is_failing { "Not saved" } else { "" }, style: alarm, align: :right)
+  ui.label(if is_failing { "Not saved" } else { "" }, style: styles.alarm, align: :right)
 }
 
 fn read_quit_keys(edit app: App, finish_saving: fn() -> Text?) {
@@ -129,9 +125,9 @@ fn read_quit_keys(edit app: App, finish_saving: fn() -> Text?) {
 // This wraps, since it's also asked on a screen that's too small for the game.
 fn quit_question(reason: Str) {
   ui.spacer()
-  ui.text("Your progress will be lost. Quit?", style: alarm, align: :center)
+  ui.text("Your progress will be lost. Quit?", style: styles.alarm, align: :center)
   ui.text("y quits. Another key returns to the game.", align: :center)
-  ui.text("Not saved: {reason}", style: advice, align: :center)
+  ui.text("Not saved: {reason}", style: styles.advice, align: :center)
   ui.spacer()
 }
 
@@ -199,7 +195,7 @@ fn play_screen(app: App, palette: ColorSupport, is_save_failing: Bool) {
   })
 
   ui.column(height: :fixed(3), () => message(app))
-  ui.label(key_help(app), style: quiet)
+  ui.label(key_help(app), style: styles.quiet)
 }
 
 fn map(attempt: Attempt, palette: ColorSupport) {
@@ -217,7 +213,7 @@ fn heading(app: App) {
   voyage = app.voyage()
   ui.row(gap: 3, () => {
     title = "{app.current + 1}. {voyage.title}"
-    ui.label(title, style: Style { color: :yellow, bold: true })
+    ui.label(title, style: styles.title)
     ui.spacer()
     best = if app.attempt().best_steps() is some(steps) { ", best {steps}" } else { "" }
     ui.label("Steps {app.attempt().steps()} (par {voyage.par}{best})")
@@ -232,21 +228,24 @@ fn flooded_names(sea: Sea) -> Text {
 fn message(app: App) {
   attempt = app.attempt()
   if attempt.warning is some(warning) {
-    ui.label("That step would flood {flooded_names(warning.sea)}, as you can see.", style: alarm)
+    ui.label(
+      "That step would flood {flooded_names(warning.sea)}, as you can see.",
+      style: styles.alarm,
+    )
     return ui.label("It hasn't happened yet. Take the step anyway?")
   }
 
   match attempt.outcome() {
     :flooded => {
       verb = if attempt.track.sea.flooded().size == 1 { "is" } else { "are" }
-      ui.label("{flooded_names(attempt.track.sea)} {verb} flooded.", style: alarm)
+      ui.label("{flooded_names(attempt.track.sea)} {verb} flooded.", style: styles.alarm)
       ui.label("Nobody wants a millstone now. They want a mop.")
     }
     :won => {
       // A win can fill all three rows, so a notice shares the first.
       ui.row(gap: 1, () => {
-        ui.label("Delivered, and every doorstep is dry!", style: cheer)
-        if app.notice is some(notice) { ui.label(notice_text(notice), style: advice) }
+        ui.label("Delivered, and every doorstep is dry!", style: styles.cheer)
+        if app.notice is some(notice) { ui.label(notice_text(notice), style: styles.advice) }
       })
 
       if attempt.steps() <= app.voyage().par { ui.label("No giant could do it in fewer steps.") }
@@ -255,11 +254,9 @@ fn message(app: App) {
       }
     }
     :underway => if app.notice is some(notice) {
-      ui.text(notice_text(notice), style: advice)
+      ui.text(notice_text(notice), style: styles.advice)
     } else {
-      ui.text(news.between(app.before_shown(), attempt.track.sea).join(" "), style: Style {
-        color: :cyan,
-      })
+      ui.text(news.between(app.before_shown(), attempt.track.sea).join(" "), style: styles.news)
     }
   }
 }

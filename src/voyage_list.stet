@@ -1,23 +1,23 @@
 // The list of voyages, with how each one stands.
 import extra/term_ui as ui
-import extra/tui { Style }
 import ./attempt { Attempt }
+import ./styles
 import ./voyages
 
 // `status` draws one row.
 pub fn show(attempts: [Attempt], chosen: Size, status: fn()) {
-  ui.label("THE LOGBOOK", style: Style { color: :yellow, bold: true }, align: :center)
+  ui.label("THE LOGBOOK", style: styles.title, align: :center)
   status()
   for index, attempt in attempts {
     if index == chosen {
-      ui.label(" > {row(index, attempt)}", style: Style { color: :yellow, bold: true })
+      ui.label(" > {row(index, attempt)}", style: styles.title)
     } else {
       ui.label("   {row(index, attempt)}")
     }
   }
 
   ui.spacer()
-  ui.label("up down choose   Enter turn to it   Esc or l back   q quit", style: Style { dim: true })
+  ui.label("up down choose   Enter turn to it   Esc or l back   q quit", style: styles.quiet)
 }
 
 fn row(index: Size, attempt: Attempt) -> Text {
