@@ -1,56 +1,23 @@
-// What the screen shows, and what each key does.
-import bytes { encode_to, try_decode }
+// Chooses which screen is up, lays it out, and gives it its keys.
 import colors { ColorSupport }
 import extra/term_ui as ui
-import extra/tui { Key }
-import ./app { App, Command, Notice }
+import ./app { App, Notice }
 import ./attempt { Attempt }
 import ./board
 import ./gauge
 import ./guide
+import ./keys
 import ./news
 import ./pilot
 import ./sea { Sea }
 import ./split_arrow
 import ./styles
 import ./voyage_list
+import ./warning_wait
 
 const min_columns = 80
 const min_rows = 24
 const beat_time = 700ms
-
-// Nobody reacts to a warning faster than this, so an earlier y was typed without seeing it.
-const time_to_see = 200ms
-
-const keys: List<(Key, Command)> = [
-  (:up, :go(:up)),
-  (:down, :go(:down)),
-  (:left, :go(:left)),
-  (:right, :go(:right)),
-  (:char('w'), :go(:up)),
-  (:char('s'), :go(:down)),
-  (:char('a'), :go(:left)),
-  (:char('d'), :go(:right)),
-  (:char('y'), :confirm),
-  (:char('u'), :undo),
-  (:backspace, :undo),
-  (:char('x'), :redo),
-  (:char('r'), :restart),
-  (:char('h'), :hint),
-  (:char('>'), :next_voyage),
-  (:char('.'), :next_voyage),
-  (:char('<'), :previous_voyage),
-  (:char(','), :previous_voyage),
-]
-
-// Whether this key is pressed, in any of the forms that a terminal may give it.
-fn is_pressed(key: Key) -> Bool {
-  ui.is_pressed(key) or match key {
-    :char(letter) => ui.is_pressed(:char(letter.upper_ascii()))  // Caps Lock may be on.
-    :backspace => ui.is_pressed(:char('h'), mods: :ctrl)
-    else => false
-  }
-}
 
 // This runs again after every key or timer, so it changes the state only inside a handler.
 // `finish_saving` is called before quitting, and returns the reason if some play is still unsaved.
@@ -64,7 +31,7 @@ pub fn show(
   claim never uses pilot.shortest_route
 
   split_arrow.drop_last_byte()
-  read_quit_keys(edit app, finish_saving)
+  keys.read_for_quitting(edit app, finish_saving)
   ui.with_size((columns, rows) => {
     if app.quit_question is some(reason) { return quit_question(reason) }
 
@@ -75,11 +42,13 @@ pub fn show(
     }
 
     if app.guide_page is not none {
-      read_guide_keys(edit app)
+      keys.read_for_guide(edit app)
     } else if app.chosen is not none {
-      read_list_keys(edit app)
+      keys.read_for_list(edit app)
     } else {
-      read_keys(edit app)
+      // Only this screen shows a warning, so only here does the wait before y run.
+      warning_wait.keep_time(edit app)
+      keys.read_for_play(edit app)
     }
 
     ui.row(() => {
@@ -103,25 +72,6 @@ fn save_status(is_failing: Bool) {
   ui.label(if is_failing { "Not saved" } else { "" }, style: styles.alarm, align: :right)
 }
 
-fn read_quit_keys(edit app: App, finish_saving: fn() -> Text?) {
-  if app.quit_question is none {
-    if is_pressed(:char('q')) and app.try_to_quit(finish_saving()) { ui.quit() }
-    return
-  }
-
-  ui.intercept_keys(event => {
-    match event {
-      :key(:char('c'), :ctrl) => return false  // This goes on to end the program.
-      :key(:char('y' | 'Y'), :plain) => ui.quit()
-      :key(:char('q' | 'Q'), :plain) => {}
-      :key(_, _) => app.keep_playing()
-      else => return false
-    }
-
-    true
-  })
-}
-
 // This wraps, since it's also asked on a screen that's too small for the game.
 fn quit_question(reason: Str) {
   ui.spacer()
@@ -129,54 +79,6 @@ fn quit_question(reason: Str) {
   ui.text("y quits. Another key returns to the game.", align: :center)
   ui.text("Not saved: {reason}", style: styles.advice, align: :center)
   ui.spacer()
-}
-
-fn read_guide_keys(edit app: App) {
-  for key in [Key.enter, :escape, :char(' '), :char('?')] {
-    if is_pressed(key) { app.guide_page = none }
-  }
-
-  for key in [Key.right, :char('>'), :char('.')] {
-    if is_pressed(key) { app.guide_page = :second }
-  }
-
-  for key in [Key.left, :char('<'), :char(',')] {
-    if is_pressed(key) { app.guide_page = :first }
-  }
-}
-
-fn read_list_keys(edit app: App) {
-  if is_pressed(:up) or is_pressed(:char('w')) { app.choose(-1) }
-  if is_pressed(:down) or is_pressed(:char('s')) { app.choose(1) }
-  if is_pressed(:enter) { app.turn_to_chosen() }
-  if is_pressed(:escape) or is_pressed(:char('l')) { app.close_list() }
-}
-
-// Keys that arrive together are all handled before anything is drawn, and a timer that they start
-// counts from when they were read. But a timer with any delay only fires after a frame. So one
-// finds out that the warning is drawn, and another counts from then.
-//
-// Only a pass that draws the warning may call this. Any other pass starts the wait again.
-fn wait_until_seen(edit app: App) {
-  voyage = "{app.current}"
-  ui.with_state("warning", voyage, false, try_decode<Bool>, encode_to<Bool>, (edit is_drawn) => {
-    if not is_drawn and ui.after("drawn", 1ms) { is_drawn = true }
-    if is_drawn and ui.after("seen", time_to_see) { app.mark_warning_seen() }
-  })
-}
-
-fn read_keys(edit app: App) {
-  if app.has_unseen_warning() { wait_until_seen(edit app) }
-  if is_pressed(:char('?')) { app.guide_page = :first }
-  if is_pressed(:char('l')) { app.open_list() }
-  if app.attempt().warning is not none and (is_pressed(:char('n')) or is_pressed(:escape)) {
-    app.obey(:undo)
-  }
-
-  if app.attempt().outcome() is :won and is_pressed(:enter) { app.obey(:next_voyage) }
-  for (key, command) in keys {
-    if is_pressed(key) { app.obey(command) }
-  }
 }
 
 fn play_screen(app: App, palette: ColorSupport, is_save_failing: Bool) {
