@@ -1,15 +1,15 @@
 // Chooses which screen is up, lays it out, and gives it its keys.
 import colors { ColorSupport }
 import extra/term_ui as ui
-import ./app { App, Notice }
+import ./app { App }
 import ./attempt { Attempt }
 import ./board
 import ./gauge
 import ./guide
+import ./key_help
 import ./keys
-import ./news
+import ./message
 import ./pilot
-import ./sea { Sea }
 import ./split_arrow
 import ./styles
 import ./voyage_list
@@ -96,8 +96,8 @@ fn play_screen(app: App, palette: ColorSupport, is_save_failing: Bool) {
     })
   })
 
-  ui.column(height: :fixed(3), () => message(app))
-  ui.label(key_help(app), style: styles.quiet)
+  ui.column(height: :fixed(3), () => message.show(app))
+  ui.label(key_help.line(app), style: styles.quiet)
 }
 
 fn map(attempt: Attempt, palette: ColorSupport) {
@@ -121,84 +121,4 @@ fn heading(app: App) {
     ui.label("Steps {app.attempt().steps()} (par {voyage.par}{best})")
     ui.label("Voyages {app.voyages_won()}/{app.attempts.size}")
   })
-}
-
-fn flooded_names(sea: Sea) -> Text {
-  sea.flooded().map(village => sea.chart.villages[village].name).join(" and ")
-}
-
-fn message(app: App) {
-  attempt = app.attempt()
-  if attempt.warning is some(warning) {
-    ui.label(
-      "That step would flood {flooded_names(warning.sea)}, as you can see.",
-      style: styles.alarm,
-    )
-    return ui.label("It hasn't happened yet. Take the step anyway?")
-  }
-
-  match attempt.outcome() {
-    :flooded => {
-      verb = if attempt.track.sea.flooded().size == 1 { "is" } else { "are" }
-      ui.label("{flooded_names(attempt.track.sea)} {verb} flooded.", style: styles.alarm)
-      ui.label("Nobody wants a millstone now. They want a mop.")
-    }
-    :won => {
-      // A win can fill all three rows, so a notice shares the first.
-      ui.row(gap: 1, () => {
-        ui.label("Delivered, and every doorstep is dry!", style: styles.cheer)
-        if app.notice is some(notice) { ui.label(notice_text(notice), style: styles.advice) }
-      })
-
-      if attempt.steps() <= app.voyage().par { ui.label("No giant could do it in fewer steps.") }
-      if app.voyages_won() == app.attempts.size {
-        ui.label("Her promise is kept. There's bread on every island, and she can dry her socks.")
-      }
-    }
-    :underway => if app.notice is some(notice) {
-      ui.text(notice_text(notice), style: styles.advice)
-    } else {
-      ui.text(news.between(app.before_shown(), attempt.track.sea).join(" "), style: styles.news)
-    }
-  }
-}
-
-fn notice_text(notice: Notice) -> Text {
-  match notice {
-    :refused(refusal) => refusal.message
-    :restart_undone => "The restart is undone."
-    :restart_redone => "The restart is redone."
-    :nothing_to_redo => "Nothing to redo."
-    :new_best(steps, beaten) => "A new best: {steps} beats {beaten}."
-    :awaiting_hint => ""
-    :hint(hint) => {
-      route = hint.route
-        else return "A gull circles, and finds no dry way from here. Undo, or start again."
-      steps = route.size.with_noun("step", "steps")
-      "A gull calls, \"Go {route[0].name}!\" She could finish in {steps}."
-    }
-  }
-}
-
-fn key_help(app: App) -> Str {
-  if app.has_unseen_warning() {
-    return "             n step back   < > voyage   l list   q quit"
-  }
-
-  if app.attempt().warning is not none {
-    return "y flood it   n step back   < > voyage   l list   q quit"
-  }
-
-  can_redo = app.attempt().next_redo() is not none
-  match app.attempt().outcome() {
-    :underway if can_redo => {
-      "arrows  u undo  x redo  r restart  h hint  < > voyage  l list  ? guide  q quit"
-    }
-    :underway => "arrows wade  u undo  r restart  h hint  < > voyage  l list  ? guide  q quit"
-    :won if can_redo => {
-      "Enter next voyage   u undo   x redo   r restart   < > voyage   l list   q quit"
-    }
-    :won => "Enter next voyage   u undo   r restart   < > voyage   l list   q quit"
-    :flooded => "u undo   r restart   < > voyage   l list   q quit"
-  }
 }
