@@ -1,14 +1,19 @@
-// Types into the built program, PROGRAM, on a terminal of its own, and checks what it draws.
+// Types into the built program, PROGRAM, on a terminal of its own, and checks what it draws. Each
+// scene sets up its own logbook, so they can run alone or in any order.
 import exec
 import io
 import settings
 import tasks
 import extra/tui
 
+// The game keeps its logbook under this folder.
+const state: Path = "state"
+const logbook_path: Path = "state/wading/logbook"
+
 // `screen` is a terminal emulator.
 type Game { child: exec.Child, screen: tui.Pane }
 
-// The logbook goes in the folder `state`.
+// Starts the program with whatever logbook is there.
 fn Game.new() -> Game {
   program = settings.program("PROGRAM") else panic("PROGRAM isn't set")
   options = exec.Start {
@@ -63,6 +68,11 @@ fn Game.expect_exit(self, status: Int) {
   }
 }
 
+fn Game.quit(self) {
+  @press("q")
+  @expect_exit(0)
+}
+
 fn Game.type_at_five_a_second(self, keys: Str) {
   for at, key in keys.char_list() {
     if at > 0 { _ = tasks.sleep(200ms) }
@@ -77,23 +87,48 @@ fn expect_in_half_a_second<E>(what: Str, work: fn() fails E) {
   if taken > 500ms { panic("{what} took {taken}") }
 }
 
-// The last voyage has the most positions, so its hints are the slowest.
-fn new_game_on_the_last_voyage() -> Game {
-  io.remove_tree("state")
-  var game = Game.new()
-  game.wait_for("THE GIANT GOES WADING")
-  game.press("\r<")
-  game.wait_for("10. The Promise")
-  game
-}
-
-fn play_without_saving() {
-  // With a file where the logbook's folder should be, saves fail, even for root. So q asks.
-  io.save("state", "")
+fn past_the_guide() -> Game {
   var game = Game.new()
   game.wait_for("THE GIANT GOES WADING")
   game.press("\r")
   game.wait_for("Wet Ankles")
+  game
+}
+
+fn new_game() -> Game {
+  io.remove_tree(state)
+  past_the_guide()
+}
+
+// With a file where the logbook's folder should be, saves fail, even for root. So q asks.
+fn new_game_that_cannot_save() -> Game {
+  io.remove_tree(state)
+  io.save(state, "")
+  past_the_guide()
+}
+
+// The last voyage has the most positions, so its hints are the slowest.
+fn new_game_on_the_last_voyage() -> Game {
+  var game = new_game()
+  game.press("<")
+  game.wait_for("10. The Promise")
+  game
+}
+
+fn put_logbook(logbook: [u8]) {
+  io.remove_tree(state)
+  io.make_folders("{state}/wading")
+  io.save(logbook_path, logbook)
+}
+
+fn expect_to_open_at(shown: Str) {
+  var game = Game.new()
+  game.wait_for(shown)
+  game.quit()
+}
+
+fn flood_only_after_the_wait() {
+  var game = new_game()
 
   // This y arrives before the warning is drawn, so it doesn't count.
   game.press("dddy")
@@ -101,8 +136,6 @@ fn play_without_saving() {
   game.wait_for("y flood it")
   game.press("y")
   game.wait_for("Eelwick is flooded")
-  game.press("rwdddwddsdsddss")
-  game.wait_for("Delivered")
 
   // This y comes too soon as well, whatever becomes of the hint that's asked for on the way.
   game.press("rdd<h>d")
@@ -110,31 +143,57 @@ fn play_without_saving() {
   game.press("y")
   game.wait_for("y flood it")
   game.press("n")
-  game.wait_for("Steps 2 (par 14, best 14)")
+  game.wait_for("Steps 2 (par 14)")
+  game.quit()
+}
 
-  // The n answers the question about quitting, and the y comes too soon for the warning.
-  game.press("d")
+// The n answers the question about quitting, and the y comes too soon for the warning.
+fn wait_again_after_the_question() {
+  var game = new_game_that_cannot_save()
+  game.press("ddd")
   game.wait_for("y flood it")
   game.press("q")
   game.wait_for("Your progress will be lost")
   game.press("ny")
   game.wait_for("y flood it")
-  game.press("ru")
-  game.wait_for("The restart is undone")
-
-  // The last voyage has the most positions, so its hint is the slowest.
-  game.press("<h")
-  game.wait_for("She could finish in 42 steps")
   game.press("qy")
   game.expect_exit(0)
-  io.remove("state")
+}
+
+fn flood_and_win_while_saves_fail() {
+  var game = new_game_that_cannot_save()
+  game.press("ddd")
+  game.wait_for("y flood it")
+  game.press("y")
+  game.wait_for("Eelwick is flooded")
+  game.press("rwdddwddsdsddss")
+  game.wait_for("Delivered")
+  game.press("rdd")
+  game.wait_for("Steps 2 (par 14, best 14)")
+  game.press("qy")
+  game.expect_exit(0)
+}
+
+fn undo_a_restart_from_a_warning() {
+  var game = new_game()
+  game.press("ddd")
+  game.wait_for("y flood it")
+  game.press("ru")
+  game.wait_for("The restart is undone")
+  game.quit()
+}
+
+fn get_the_slowest_hint() {
+  var game = new_game_on_the_last_voyage()
+  game.press("h")
+  game.wait_for("She could finish in 42 steps")
+  game.quit()
 }
 
 // A second game is refused while the first runs, and isn't once that has been killed.
 fn kill_and_come_back() {
-  var first = Game.new()
-  first.wait_for("THE GIANT GOES WADING")
-  first.press("\rwdddrdd")
+  var first = new_game()
+  first.press("wdddrdd")
   first.wait_for("Steps 2 ")
 
   var second = Game.new()
@@ -149,19 +208,24 @@ fn kill_and_come_back() {
   next.wait_for("Steps 4 ")
   next.press("rq")
   next.expect_exit(0)
+  expect_to_open_at("Steps 0 ")
 }
 
-fn come_back_to_ten_thousand_steps() {
-  var first = Game.new()
-  first.wait_for("Steps 0 ")
+// Plays that many steps after a restart, and returns the logbook that it leaves.
+fn logbook_of_ten_thousand_steps() -> List<u8> {
+  var game = new_game()
+  game.press("wdddr")
   for hundreds in 1..=100 {
-    first.press("ad".repeat(50))
-    first.wait_for("Steps {hundreds * 100} ")
+    game.press("ad".repeat(50))
+    game.wait_for("Steps {hundreds * 100} ")
   }
 
-  first.press("q")
-  first.expect_exit(0)
+  game.quit()
+  io.read(logbook_path)
+}
 
+fn come_back_to_ten_thousand_steps(logbook: [u8]) {
+  put_logbook(logbook)
   started = Clock.monotonic()
   var game = Game.new()
   game.wait_for("Steps 10000 ")
@@ -177,24 +241,25 @@ fn come_back_to_ten_thousand_steps() {
   if Clock.monotonic() - opened > 1s { panic("30 keys took {Clock.monotonic() - opened}") }
   game.press("\x03")
   game.expect_exit(130)
+  expect_to_open_at("Steps 9970 ")
 }
 
-// This goes on from the logbook that come_back_to_ten_thousand_steps leaves.
-fn redo_a_thousand_steps() {
+fn redo_a_thousand_of_ten_thousand_steps(logbook: [u8]) {
+  put_logbook(logbook)
   var game = Game.new()
-  game.wait_for("Steps 9970 ")
-  for steps in reverse 8970..9970 by 10 {
+  game.wait_for("Steps 10000 ")
+  for steps in reverse 9000..10_000 by 10 {
     game.press("u".repeat(10))
     game.wait_for("Steps {steps} ")
   }
 
-  for steps in 8980..=9940 by 10 {
+  for steps in 9010..=9970 by 10 {
     game.press("x".repeat(10))
     game.wait_for("Steps {steps} ")
   }
 
   started = Clock.monotonic()
-  for steps in 9941..=9970 {
+  for steps in 9971..=10_000 {
     game.press("x")
     game.wait_for("Steps {steps} ")
   }
@@ -202,8 +267,7 @@ fn redo_a_thousand_steps() {
   if Clock.monotonic() - started > 1s { panic("30 keys took {Clock.monotonic() - started}") }
   game.press("x")
   game.wait_for("Nothing to redo.")
-  game.press("q")
-  game.expect_exit(0)
+  game.quit()
 }
 
 fn quit_among_hints(key: Str, status: Int) {
@@ -228,8 +292,7 @@ fn quit_among_hints(key: Str, status: Int) {
   }
 
   game.expect_no_hint_for(2 * (Clock.monotonic() - asked))
-  game.press("q")
-  game.expect_exit(0)
+  game.quit()
 }
 
 fn kill_among_hints() {
@@ -241,8 +304,7 @@ fn kill_among_hints() {
   var game = Game.new()
   game.wait_for("10. The Promise")
   game.wait_for("Steps 5 ")
-  game.press("q")
-  game.expect_exit(0)
+  game.quit()
 }
 
 // Each of these is typed while the hint that was asked for just before it is being searched for.
@@ -267,15 +329,21 @@ fn play_among_hints() {
     })
   }
 
-  game.press("q")
-  game.expect_exit(0)
+  game.quit()
 }
 
 fn main() {
-  play_without_saving()
+  flood_only_after_the_wait()
+  wait_again_after_the_question()
+  flood_and_win_while_saves_fail()
+  undo_a_restart_from_a_warning()
+  get_the_slowest_hint()
   kill_and_come_back()
-  come_back_to_ten_thousand_steps()
-  redo_a_thousand_steps()
+
+  long_logbook = logbook_of_ten_thousand_steps()
+  come_back_to_ten_thousand_steps(long_logbook)
+  redo_a_thousand_of_ten_thousand_steps(long_logbook)
+
   quit_among_hints("\x03", 130)
   quit_among_hints("q", 0)
   kill_among_hints()
