@@ -60,6 +60,24 @@ fn expect_refusal(path: Str, reason: Str, arguments: Str = "") {
   expect game.terminal_output().trim() == "wading: can't open the logbook {path}: {reason}"
 }
 
+test "the first voyage goes as README.md says" {
+  on_a_machine(() => {
+    game = new_game()
+    expect_to_show(game, "ddd", [
+      "That step would flood Eelwick, as you can see.",
+      "It hasn't happened yet. Take the step anyway?",
+    ])
+
+    expect_to_show(game, "nr" + shortest_win, [
+      "Steps 14 (par 14, best 14)",
+      "Delivered, and every doorstep is dry! No giant could do it in fewer steps.",
+    ])
+
+    expect_to_show(game, "\r", ["2. The Ferry"])
+    quit(game)
+  })
+}
+
 test "a best outlasts longer wins, undo and quitting" {
   on_a_machine(() => {
     game = new_game()
