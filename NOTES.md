@@ -19,50 +19,36 @@
 16. What the screen says just happened did just happen.
 
 ## Other rules
-- Levels are counted in tenths of an inch, and a barrel only runs to where it would lie lower. So two basins that are joined over a ridge can differ by a tenth.
-- Where water stands above several ridges, the lowest spills first.
-- Water flows round the giant and the stones, so neither can dam a channel or a ridge.
+These are the ones that neither SPEC.md nor README.md gives.
+
+### The water and the pieces
+- Levels are counted in tenths of an inch, so two basins that are joined over a ridge can differ by a tenth. A map's digits are depths below the usual waterline, and don't change with the level.
+- Water flows round the giant and the stones, so neither can dam a channel or a ridge. Grass, mills and villages hold none, however high it stands.
+- A barge displaces no water, and nor does a stone on its deck.
 - Whether a push works depends on the water before it. So she can float a barge by standing in a deep place beside it, even if it grounds again as she follows.
 - A stone rolls off a barge onto any dry square, even if the barge is aground. She stays where she is.
-- A barge displaces no water, and nor does a stone on its deck.
-- A stone won't roll while it stands in water, so it needs a dry ford or a barge.
 - A square holds one thing, so a sunken stone blocks the giant and barges at any depth.
-- A stone on a mill stays there. A voyage may have a spare stone, which needn't be delivered.
-- Grass, mills and villages hold no water, however high it stands.
-- A map's digits are depths below the usual waterline, and don't change with the level.
-- While a warning is up, the key that raised it does nothing, so holding it down is harmless. Any other direction steps back.
-- `y` does nothing until a fifth of a second after the warning is drawn, so one that's typed ahead floods nothing. The bottom line offers `y` from then on. The wait starts again on coming back from another voyage, the list or the question about quitting. The game doesn't wait for a terminal that lags.
-- On a terminal smaller than 80 by 24 the game takes no keys but those for quitting, so that a warning can't be confirmed unseen.
-- A flood ends the attempt, and can be undone. She takes no more steps once a voyage is won or flooded.
-- A voyage's best is the fewest steps in which it has ever been won. The count of voyages, and the closing words after a win, go by the voyages that have a best.
-- A win that beats an earlier best says so, with both numbers, until the next undo, restart or turn to a voyage. A first win or a tie doesn't.
-- At Steps 0, `u` takes back the last restart, and the message line says so. More presses go on back through that attempt, and through earlier restarts.
-- Undoing a restart never brings back a warning or a flood. It gives the dry position just before that step.
-- `r` at Steps 0 adds nothing to undo.
-- `x` puts back the last step or restart that undo took away. More presses go on forward, as far as the place where the undoing began, and undo can take each one back again.
-- Each voyage has its own redo. Taking a new step empties it, even the same step, and so does a restart after Steps 0. Nothing else does. A step that would flood is only taken once it's confirmed.
-- Turning down a warning adds nothing to redo, even by `u`. While a warning is up, `x` does nothing, so holding it down is harmless.
-- With nothing to redo, `x` changes nothing. The message line says "Nothing to redo.", unless it has a warning, a flood or a win to show.
-- A redone step gives its usual news, and a redone restart says "The restart is redone." A redone win shows as a win, but isn't a new best.
-- The bottom line offers `x` just when it would put something back.
-- The message line is empty until a hint is ready. Another `h`, the list, the guide and the question about quitting leave the search going. Any other command drops it.
-- However many hints have been asked for, `q` and Ctrl-C quit within half a second.
-- A step's news, and the gauges' "up" and "down", belong only to a step that has just been taken or redone. After an undo, a restart, turning down a warning, turning to a voyage (even the same one, from the list) or starting the game, neither shows until the next such step. A warning always shows how far the water would move.
-- A key that changes nothing in the voyage, such as a refused step or a hint, leaves the last step's "up" or "down" on the gauges, and only covers its news with any message of its own.
-- Steps counts only the steps since the start or the restart, and par is judged by that.
-- `q` tries to save, and asks first only if some play is still unsaved, giving the reason. It does so even on the guide, the list or a terminal that's too small. `y` then quits with status 0, and another `q` does nothing. Any other key only returns to the game, even Ctrl-Z or Ctrl-L. Ctrl-C always quits at once.
-- Quitting goes by what the file holds then. If it has been replaced, `q` asks, and no way of quitting writes over it, unless it's the game's own previous save (below). If it has been removed, any way of quitting writes it again, and `q` asks only if that fails.
-- `n` only means no, so it does nothing unless there's a question.
-- Turning to another voyage or opening the list works while a warning is up, and leaves it up.
-- The list opens with the current voyage chosen, and goes round at the ends. An attempt is under way if it has a step, and is neither won nor flooded.
-- The guide always opens at its first page. The left and right arrows turn its pages too.
-- The guide opens by itself only when there's no logbook. One is first written when the guide is closed.
-- A warning or a flood isn't saved. That voyage opens at the dry position just before that step.
-- What has been redone is saved like any other play. What's still waiting to be redone isn't saved.
-- Closing the terminal or killing the game, even during a save, loses at most the last second's play. Play that's unsaved at Ctrl-Z may stay so for as long as the game is stopped.
-- With 10,000 steps to undo, starting takes under a second and the keys don't lag.
-- After a save fails, play goes on, and the screen says "Not saved" until one succeeds. The game tries again at each change and on quitting. It starts even if there's no place that it can write.
-- A logbook is refused if it can't be read, is empty, cut short or some other file, holds a position that dry steps can't reach or a best that no dry route gives, or is in use by another game. The game prints one line with the path and what's wrong, exits with status 1, and leaves the file untouched.
-- A logbook is also refused if its folder can't be looked into, since the game can't tell whether one is there.
-- A game that can't write to the logbook's folder may be unable to mark it as in use, so a second one can start. Neither then saves over what the other has written, and nor does a game whose logbook is replaced while it runs. It says "Not saved".
-- A game may save over a copy of its own previous save, at a move or on quitting. That means one that it wrote since it started, so a copy of the logbook that it opened counts as a replacement once it has saved.
+- A voyage may have a spare stone, which needn't be delivered.
+
+### Warnings
+- While a warning is up, the key that raised it does nothing, so holding it down is harmless. Any other direction steps back. Turning to another voyage or opening the list leaves it up. `n` only means no, so it does nothing unless there's a question.
+- Until a warning counts as seen, `y` does nothing, and the bottom line doesn't offer it. That wait starts again on coming back from another voyage, the list or the question about quitting.
+- On a terminal that's too small, the game takes no keys but those for quitting, so that a warning can't be confirmed unseen.
+
+### Undo and redo
+- More presses of `u` go on back through earlier tries and restarts, and more of `x` go on forward, as far as the place where the undoing began. The message line says when a restart is undone or redone.
+- Only a step that's taken, or a restart after Steps 0, empties a voyage's redo. Even the same step does, and one that would flood is only taken once it's confirmed.
+- The bottom line offers `x` just when it would put something back. Otherwise `x` says "Nothing to redo.", unless the message line has a warning, a flood or a win to show.
+
+### What the screen says
+- A step's news, and the gauges' "up" and "down", show once it's taken or redone. They end at an undo, a restart, turning down a warning, or turning to a voyage, even the same one from the list. A key that changes nothing in the voyage, such as a refused step or a hint, leaves the gauges as they are, and only covers the news with any message of its own. A warning always shows how far the water would move.
+- A win that beats an earlier best says so, with both numbers, until the next undo, restart or turn to a voyage. A first win, a tie or a redone win only shows as a win. The closing words follow a win once every voyage has a best.
+- The message line is empty until a hint is ready. Another `h`, the list, the guide and the question about quitting leave the search going, and any other command drops it.
+- The list opens with the current voyage chosen, and goes round at the ends. It calls a voyage under way if it has a step, and is neither won nor flooded.
+- The guide always opens at its first page, and the left and right arrows turn its pages too. It opens by itself only when there's no logbook. One is first written when the guide is closed.
+
+### Quitting and the logbook
+- `q` tries to save before it asks, and goes by what the file holds then. It works even on the guide, the list or a terminal that's too small. At the question, `y` quits with status 0, Ctrl-C quits at once, and another `q` does nothing. Any other key only returns to the game, even Ctrl-Z or Ctrl-L.
+- A logbook counts as damaged if it's empty or cut short, or holds a position that dry steps can't reach or a best that no dry route gives. It's also refused if its folder can't be looked into, since the game can't tell whether one is there. The line that refuses it gives its path.
+- The game starts even if there's no place that it can write. It may then be unable to mark the logbook as in use, so a second game can start.
+- A game never saves over what another game or anything else has put in the logbook, and says "Not saved" instead. The one exception, at a move or on quitting, is its own previous save. That means one that it wrote since it started, so a copy of the logbook that it opened counts as a replacement once it has saved.
