@@ -43,7 +43,7 @@ These are the ones that neither SPEC.md nor README.md gives.
 ### What the screen says
 - A step's news, and the gauges' "up" and "down", show once it's taken or redone. They end at an undo, a restart, turning down a warning, or turning to a voyage, even the same one from the list. A key that changes nothing in the voyage, such as a refused step or a hint, leaves the gauges as they are, and only covers the news with any message of its own. A warning always shows how far the water would move.
 - A win that beats an earlier best says so, with both numbers, until the next undo, restart or turn to a voyage. A first win, a tie or a redone win only shows as a win. The closing words follow a win once every voyage has a best.
-- The message line is empty until a hint is ready. Another `h`, the list, the guide and the question about quitting leave the search going, and any other command drops it.
+- The message line is empty until a hint is ready. Another `h`, the list, the guide and the question about quitting leave the search going, and any other command drops it. However many hints have been asked for, quitting takes under half a second.
 - The list opens with the current voyage chosen, and goes round at the ends. It calls a voyage under way if it has a step, and is neither won nor flooded.
 - The guide always opens at its first page, and the left and right arrows turn its pages too. It opens by itself only when there's no logbook. One is first written when the guide is closed.
 
